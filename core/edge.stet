@@ -1,0 +1,8 @@
+// Inside the package, nodes are numbered from 0 in the order that they were added.
+
+// An undirected edge. If both ends are the same node, it's a self-loop.
+pub data Edge { a: u32, b: u32, weight: F64 }
+
+pub spec fn are_among(edges: [Edge], node_count: Int) -> Bool {
+  every edge in edges { edge.a < node_count and edge.b < node_count }
+}
