@@ -1,0 +1,71 @@
+// Small generated graphs, and slow, plain versions of the definitions to judge them by. These call
+// none of the code that they check.
+
+import ./edge { Edge }
+import ./scoring { Objective }
+
+import random
+
+pub data Sample {
+  node_count: Size,
+  edges: List<Edge>,
+  objective: Objective,
+  resolution: F64,
+  // Any partition at all, whose communities needn't be connected.
+  labels: List<u32>,
+}
+
+// Draws a graph of up to 24 nodes, which may have self-loops, repeated edges and lone nodes. Half
+// of them have equal weights, so that there are many ties.
+pub fn sample(seed: Int) -> Sample {
+  var rng = random.new(seed), edges = List<Edge>()
+  node_count = rng.between(1, 24)
+  is_weighted = rng.chance(0.5)
+  for _ in 0..rng.below(3 * node_count) {
+    weight = if is_weighted { (2.0 * rng.normal()).exp() } else { 1.0 }
+    edges.push(Edge { a: u32(rng.below(node_count)), b: u32(rng.below(node_count)), weight })
+  }
+
+  resolutions = [0.0, 0.05, 0.25, 0.5, 1.0, 1.0, 2.0, 10.0]
+  label_count = rng.between(1, node_count)
+  Sample {
+    node_count,
+    edges,
+    objective: if rng.chance(0.5) { :modularity } else { :constant_potts },
+    resolution: resolutions[rng.below(resolutions.size)],
+    labels: List.filled_by(node_count, _ => u32(rng.below(label_count))),
+  }
+}
+
+// The textbook score, as a sum over the adjacency matrix. A self-loop is on its diagonal twice.
+pub fn Sample.score(self, labels: [u32]) -> F64 {
+  var matrix = List.filled(@node_count, List.filled(@node_count, 0.0))
+  for edge in @edges {
+    matrix[edge.a][edge.b] += edge.weight
+    matrix[edge.b][edge.a] += edge.weight
+  }
+
+  degrees = matrix.map(row => row.sum())
+  total = degrees.sum()
+  var score = 0.0
+  for a in 0..@node_count {
+    for b in 0..@node_count {
+      if labels[a] != labels[b] { continue }
+      score += match @objective {
+        :modularity if total == 0.0 => 0.0
+        :modularity => (matrix[a][b] - @resolution * degrees[a] * degrees[b] / total) / total
+        :constant_potts => (matrix[a][b] - if a == b { 0.0 } else { @resolution }) / 2.0
+      }
+    }
+  }
+
+  score
+}
+
+// How far apart two scores may be through rounding alone.
+pub fn Sample.rounding(self) -> F64 {
+  1e-11 * match @objective {
+    :modularity => 1.0 + @resolution
+    :constant_potts => @edges.sum(edge => edge.weight) + @resolution * F64(@node_count).powi(2)
+  }
+}
