@@ -69,3 +69,32 @@ pub fn Sample.rounding(self) -> F64 {
     :constant_potts => @edges.sum(edge => edge.weight) + @resolution * F64(@node_count).powi(2)
   }
 }
+
+// Whether a walk from each node, along edges inside its community, reaches all of that community.
+pub fn Sample.is_connected(self, labels: [u32]) -> Bool {
+  for start in 0..@node_count {
+    var reached = Set.of([u32(start)]), size_before = 0
+    while reached.size > size_before {
+      size_before = reached.size
+      for edge in @edges {
+        if labels[edge.a] == labels[edge.b] and reached.has_any(Set.of([edge.a, edge.b])) {
+          reached.extend([edge.a, edge.b])
+        }
+      }
+    }
+
+    if reached.size != labels.count(label => label == labels[start]) { return false }
+  }
+
+  true
+}
+
+pub fn is_nested(finer: [u32], coarser: [u32]) -> Bool {
+  for a in 0..finer.size {
+    for b in 0..a {
+      if finer[a] == finer[b] and coarser[a] != coarser[b] { return false }
+    }
+  }
+
+  true
+}

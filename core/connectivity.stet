@@ -1,0 +1,142 @@
+// Every partition that a caller gets is made here. The search only proposes which nodes belong
+// together, and this module joins them along the graph's own edges. So communities are connected
+// and levels nest whatever the search does, and the proofs needn't follow its arithmetic.
+
+import ./edge { Edge, are_among }
+import ./partition { Partition }
+
+import graph { UnionFind }
+
+// However you divide the nodes into two sides, you can't part a community without cutting one of
+// its own edges.
+pub spec fn are_connected(edges: [Edge], labels: [u32]) -> Bool {
+  are_among(edges, labels.size) and every side: List<Bool> {
+    if side.size == labels.size and cuts_no_inner_edge(side, edges, labels) {
+      parts_no_community(side, labels)
+    }
+  }
+}
+
+pub spec fn cuts_no_inner_edge(side: [Bool], edges: [Edge], labels: [u32]) -> Bool {
+  require side.size == labels.size and are_among(edges, labels.size)
+
+  every edge in edges {
+    if labels[edge.a] == labels[edge.b] { side[edge.a] == side[edge.b] }
+  }
+}
+
+pub spec fn parts_no_community(side: [Bool], labels: [u32]) -> Bool {
+  require side.size == labels.size
+
+  every a in 0..labels.size {
+    every b in 0..labels.size {
+      if labels[a] == labels[b] { side[a] == side[b] }
+    }
+  }
+}
+
+// Nodes that are together in `finer` are together in `coarser`.
+pub spec fn lies_inside(finer: [u32], coarser: [u32]) -> Bool {
+  finer.size == coarser.size and every a in 0..finer.size {
+    every b in 0..finer.size {
+      if finer[a] == finer[b] { coarser[a] == coarser[b] }
+    }
+  }
+}
+
+// Splits each proposed community into its connected pieces. That loses no inner edge and leaves
+// fewer pairs to pay for, so it can't lower either score.
+pub fn connected_pieces(edges: [Edge], proposal: Partition) -> Partition {
+  proved require are_among(edges, proposal.labels.size)
+  claim are_connected(edges, result.labels)
+  claim lies_inside(result.labels, proposal.labels)
+  claim every edge in edges {
+    if proposal.labels[edge.a] == proposal.labels[edge.b] {
+      result.labels[edge.a] == result.labels[edge.b]
+    }
+  }
+
+  var sets = UnionFind.new()
+  join_inner_edges(edit sets, edges, proposal.labels)
+  partition_of(sets, proposal.labels.size)
+}
+
+// The same as `are_connected`, for the sets of a union-find.
+spec fn sets_are_connected(sets: UnionFind, edges: [Edge], node_count: Int) -> Bool {
+  require are_among(edges, node_count)
+
+  every side: List<Bool> {
+    if side.size == node_count and cuts_no_joined_edge(side, edges, sets) {
+      parts_no_set(side, sets)
+    }
+  }
+}
+
+spec fn cuts_no_joined_edge(side: [Bool], edges: [Edge], sets: UnionFind) -> Bool {
+  require are_among(edges, side.size)
+
+  every edge in edges {
+    if are_joined(sets, edge.a, edge.b) { side[edge.a] == side[edge.b] }
+  }
+}
+
+spec fn parts_no_set(side: [Bool], sets: UnionFind) -> Bool {
+  every a in 0..side.size {
+    every b in 0..side.size {
+      if are_joined(sets, a, b) { side[a] == side[b] }
+    }
+  }
+}
+
+spec fn are_joined(sets: UnionFind, a: Int, b: Int) -> Bool {
+  sets.smallest_in_set(a) == sets.smallest_in_set(b)
+}
+
+spec fn only_grew(before: UnionFind, after: UnionFind, node_count: Int) -> Bool {
+  every a in 0..node_count {
+    every b in 0..node_count {
+      if are_joined(before, a, b) { are_joined(after, a, b) }
+    }
+  }
+}
+
+spec fn sets_lie_inside(sets: UnionFind, labels: [u32]) -> Bool {
+  every a in 0..labels.size {
+    every b in 0..labels.size {
+      if are_joined(sets, a, b) { labels[a] == labels[b] }
+    }
+  }
+}
+
+// Joins the two ends of each edge that's inside a proposed community.
+fn join_inner_edges(edit sets: UnionFind, edges: [Edge], labels: [u32]) {
+  proved require are_among(edges, labels.size) and sets_are_connected(sets, edges, labels.size)
+  claim sets_are_connected(sets, edges, labels.size)
+  claim only_grew(old sets, sets, labels.size)
+  claim if sets_lie_inside(old sets, labels) { sets_lie_inside(sets, labels) }
+  claim every edge in edges {
+    if labels[edge.a] == labels[edge.b] { are_joined(sets, edge.a, edge.b) }
+  }
+
+  for at, edge in edges {
+    invariant sets_are_connected(sets, edges, labels.size)
+    invariant only_grew(old sets, sets, labels.size)
+    invariant if sets_lie_inside(old sets, labels) { sets_lie_inside(sets, labels) }
+    invariant every done in edges[..at] {
+      if labels[done.a] == labels[done.b] { are_joined(sets, done.a, done.b) }
+    }
+
+    if labels[edge.a] == labels[edge.b] { _ = sets.union(edge.a, edge.b) }
+  }
+}
+
+fn partition_of(sets: UnionFind, node_count: Size) -> Partition {
+  claim result.labels.size == node_count
+  claim every a in 0..node_count {
+    every b in 0..node_count {
+      (result.labels[a] == result.labels[b]) == are_joined(sets, a, b)
+    }
+  }
+
+  Partition.of(sets.labels(node_count).map(root => u32(root)))
+}

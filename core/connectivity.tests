@@ -1,0 +1,19 @@
+import ./samples { is_nested, sample }
+
+const path = [
+  Edge { a: 0, b: 1, weight: 1.0 },
+  Edge { a: 1, b: 2, weight: 1.0 },
+  Edge { a: 2, b: 3, weight: 1.0 },
+]
+
+test "a community that's only linked through another is split" {
+  expect connected_pieces(path, Partition.of([0, 0, 1, 0])).labels == [0, 0, 1, 2]
+}
+
+test "pieces are connected, and score no less than what was proposed" (seed: Int) {
+  drawn = sample(seed)
+  pieces = connected_pieces(drawn.edges, Partition.of(drawn.labels))
+  expect drawn.is_connected(pieces.labels) and is_nested(pieces.labels, drawn.labels)
+  expect drawn.is_connected(drawn.labels) == (pieces == Partition.of(drawn.labels))
+  expect drawn.score(pieces.labels) >= drawn.score(drawn.labels) - drawn.rounding()
+}
