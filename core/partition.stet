@@ -55,3 +55,24 @@ pub fn Partition.totals(self, values: [F64]) -> List<F64> {
   for node, label in @labels { totals[label] += values[node] }
   totals
 }
+
+// The nodes of each community in turn, in one list.
+pub type Members { starts: List<Int>, nodes: List<u32> }
+
+pub fn Partition.members(self) -> Members {
+  var starts = List.filled(@count + 1, 0)
+  for label in @labels { starts[Int(label) + 1] += 1 }
+  for community in 0..@count { starts[community + 1] += starts[community] }
+
+  var nodes = List.filled(@labels.size, u32(0)), next = copy starts
+  for node, label in @labels {
+    nodes[next[label]] = u32(node)
+    next[label] += 1
+  }
+
+  Members { starts, nodes }
+}
+
+pub fn Members.of(self, community: Int) -> [u32] {
+  @nodes[@starts[community]..@starts[community + 1]]
+}

@@ -1,8 +1,9 @@
-// Small generated graphs, and slow, plain versions of the definitions to judge them by. These call
-// none of the code that they check.
+// Small generated graphs, and slow, plain versions of the definitions to judge them by. Those
+// definitions call none of the code that they check.
 
 import ./edge { Edge }
-import ./scoring { Objective }
+import ./network { Network }
+import ./scoring { Objective, Scoring }
 
 import random
 
@@ -36,6 +37,10 @@ pub fn sample(seed: Int) -> Sample {
     labels: List.filled_by(node_count, _ => u32(rng.below(label_count))),
   }
 }
+
+pub fn Sample.scoring(self) -> Scoring { Scoring.new(@node_count, @edges, @objective, @resolution) }
+
+pub fn Sample.network(self) -> Network { Network.of(@edges, @scoring()) }
 
 // The textbook score, as a sum over the adjacency matrix. A self-loop is on its diagonal twice.
 pub fn Sample.score(self, labels: [u32]) -> F64 {
