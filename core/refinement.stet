@@ -1,0 +1,132 @@
+// The second phase: each community is rebuilt from single nodes, by merges along its own edges.
+// The parts become the next level's nodes, so a later move can take a whole part elsewhere.
+
+import ./network { Network }
+import ./partition { Partition }
+import ./tally { Tally }
+
+import random { Rng }
+
+// The paper's theta, as a share of the node's mean link weight so that the unit doesn't matter. A
+// merge that gains this much less than another is e times less likely to be chosen.
+const randomness = 0.01
+
+// A part has the number of the node that it grew from, and that node never leaves it.
+type Part {
+  mass: F64,
+  // The weight between this part and the rest of its community.
+  boundary: F64 = 0.0,
+  has_grown: Bool = false,
+}
+
+type Choice { part: u32, gain: F64 }
+
+type Refinement {
+  labels: List<u32>,
+  parts: List<Part>,
+  // Scratch space, which is reused for each node.
+  tally: Tally,
+  choices: List<Choice> = [],
+  odds: List<F64> = [],
+}
+
+// Divides each community into connected parts.
+pub fn refine(network: Network, communities: Partition, edit rng: Rng) -> Partition {
+  node_count = network.node_count()
+  var refinement = Refinement {
+    labels: List.filled_by(node_count, node => u32(node)),
+    parts: network.masses.map(mass => Part { mass }),
+    tally: Tally.new(node_count),
+  }
+
+  // Communities don't affect each other, and taking one at a time keeps its links in the cache.
+  members = communities.members()
+  var order = List<u32>()
+  for community, mass in communities.totals(network.masses) {
+    order.clear()
+    order.extend(members.of(community))
+    for node in order {
+      refinement.parts[node].boundary = inner_weight(network, communities, node)
+    }
+
+    rng.shuffle(edit order)
+    for node in order { refinement.visit(network, communities, mass, node, edit rng) }
+  }
+
+  Partition.of(refinement.labels)
+}
+
+// The weight between a node and the rest of its community.
+fn inner_weight(network: Network, communities: Partition, node: u32) -> F64 {
+  link_weights = network.link_weights(node)
+  var weight = 0.0
+  for at, neighbor in network.neighbors(node) {
+    if communities.labels[neighbor] == communities.labels[node] { weight += link_weights[at] }
+  }
+
+  weight
+}
+
+// Whether the score would be no better with this part cut off from its community.
+fn Part.is_well_connected(self, network: Network, community_mass: F64) -> Bool {
+  network.gain(@boundary, @mass, community_mass - @mass) >= 0.0
+}
+
+// Lets a node that's still alone join a neighboring part, if both are well connected and the merge
+// loses nothing.
+fn Refinement.visit(
+  edit self,
+  network: Network,
+  communities: Partition,
+  community_mass: F64,
+  node: u32,
+  edit rng: Rng,
+) {
+  alone = @parts[node]
+  if alone.has_grown or not alone.is_well_connected(network, community_mass) { return }
+
+  link_weights = network.link_weights(node)
+  var link_count = 0
+  for at, neighbor in network.neighbors(node) {
+    if communities.labels[neighbor] == communities.labels[node] {
+      @tally.add(@labels[neighbor], link_weights[at])
+      link_count += 1
+    }
+  }
+
+  if link_count == 0 { return }
+
+  @choices.clear()
+  @choices.push(Choice { part: node, gain: 0.0 })
+  for part in @tally.communities {
+    gain = network.gain(@tally.weight_to(part), alone.mass, @parts[part].mass)
+    if gain >= 0.0 and @parts[part].is_well_connected(network, community_mass) {
+      @choices.push(Choice { part, gain })
+    }
+  }
+
+  chosen = choose(@choices, alone.boundary / F64(link_count), edit @odds, edit rng)
+  if chosen != node {
+    @labels[node] = chosen
+    edit part = @parts[chosen]
+    part.mass += alone.mass
+    part.boundary += alone.boundary - 2.0 * @tally.weight_to(chosen)
+    part.has_grown = true
+  }
+
+  @tally.clear()
+}
+
+// Picks a part at random, strongly favoring those that gain most.
+fn choose(choices: [Choice], mean_weight: F64, edit odds: List<F64>, edit rng: Rng) -> u32 {
+  var best_gain = 0.0
+  for choice in choices { best_gain = max(best_gain, choice.gain) }
+
+  // Dividing twice avoids a product that could round to 0.
+  odds.clear()
+  for choice in choices {
+    odds.push(((choice.gain - best_gain) / mean_weight / randomness).exp())
+  }
+
+  choices[rng.weighted(odds) else panic("the best choice has odds of 1")].part
+}
