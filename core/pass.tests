@@ -1,0 +1,44 @@
+import ./edge { Edge }
+import ./samples { is_nested, sample }
+import ./scoring { Scoring }
+
+test "a pass never lowers the score, and its levels nest and shrink" (seed: Int) {
+  drawn = sample(seed)
+  var rng = random.new(seed)
+  levels = run_pass(drawn.network(), Partition.of(drawn.labels), edit rng)
+  for at in 1..levels.size {
+    expect is_nested(levels[at - 1].labels, levels[at].labels)
+    expect levels[at].count < levels[at - 1].count
+  }
+
+  expect drawn.score(levels[levels.size - 1].labels) >= drawn.score(drawn.labels) - drawn.rounding()
+}
+
+test "after a pass, merging two communities wouldn't help" (seed: Int) {
+  drawn = sample(seed)
+  var rng = random.new(seed)
+  levels = run_pass(drawn.network(), Partition.of(drawn.labels), edit rng)
+  answer = levels[levels.size - 1].labels
+  score = drawn.score(answer)
+  for edge in drawn.edges.first_items(8) {
+    merged = answer.map(label => if label == answer[edge.a] { answer[edge.b] } else { label })
+    expect drawn.score(merged) <= score + drawn.rounding()
+  }
+}
+
+// This is the case that Louvain gets wrong: no single node gains by leaving either pair.
+test "a community falls apart when the node that held it together leaves" {
+  links: List<(u32, u32, F64)> = [(0, 1, 3.0), (2, 3, 3.0), (1, 4, 1.0), (2, 4, 1.0), (4, 5, 9.0)]
+  edges = links.map(((a, b, weight)) => Edge { a, b, weight })
+  network = Network.of(edges, Scoring.new(6, edges, :constant_potts, 0.4))
+  var rng = random.new(each(0..20))
+  levels = run_pass(network, Partition.of([0, 0, 0, 0, 0, 1]), edit rng)
+  expect levels[levels.size - 1].labels == [0, 0, 1, 1, 2, 2]
+}
+
+test "a pass ends even if refinement has nothing to gain" {
+  edges = [Edge { a: 0, b: 1, weight: 1.0 }]
+  network = Network.of(edges, Scoring.new(2, edges, :constant_potts, 1.0))
+  var rng = random.new(each(0..20))
+  expect run_pass(network, Partition.of([0, 0]), edit rng) == [Partition.of([0, 0])]
+}
