@@ -3,7 +3,11 @@
 
 pub module
 
+import ./core/connectivity { is_hierarchy }
 import ./core/edge { Edge, are_among }
+import ./core/partition { Partition }
+import ./core/scoring { Scoring }
+import ./core/search { search }
 
 // Nodes are numbered in 32 bits, which keeps the search's tables small.
 const max_nodes = 0xffff_ffff
@@ -15,6 +19,27 @@ GraphError is Shown {
     match self {
       :bad_weight(weight) => "an edge's weight must be positive and finite, not {weight}"
       :too_many_nodes => "a graph can't have more than {max_nodes} nodes"
+    }
+  }
+}
+
+// The score to maximize, which is `:modularity` or `:constant_potts`. README.md defines both.
+pub type Objective = scoring.Objective
+
+pub data Options {
+  objective: Objective = :modularity,
+  // A higher resolution gives more and smaller communities. For the constant Potts model it's a
+  // density: the weight for each pair of its nodes that a community needs.
+  resolution: F64 = 1.0,
+  seed: Int = 0,
+}
+
+pub type InputError = bad_resolution(F64)
+
+InputError is Shown {
+  fn text(self) -> Text {
+    match self {
+      :bad_resolution(value) => "the resolution must be finite and at least 0, not {value}"
     }
   }
 }
@@ -60,4 +85,61 @@ fn number_or_add<Node: Key + Copy + Owned>(edit nodes: Set<Node>, node: read Nod
   if nodes.position(node) is some(number) { return u32(number) }
   nodes.add(node)
   u32(nodes.size - 1)
+}
+
+// Finds communities that are each connected through their own edges. The answer depends only on
+// the arguments, and on the order in which nodes and edges were added.
+pub fn Graph.find_communities(self, options: Options = Options {}) -> Clustering<Node>
+    fails InputError uses nothing {
+  claim if succeeds {
+    identical(result.nodes, @nodes) and is_hierarchy(result.levels, @edges, @nodes.size)
+  }
+
+  outcome = search(@edges, @scoring(options), Partition.singletons(@nodes.size), options.seed)
+  Clustering { nodes: @nodes, levels: outcome.levels, scores: outcome.scores }
+}
+
+fn Graph.scoring(self, options: Options) -> Scoring fails InputError {
+  // Below 0, a score would reward putting together nodes that no edge connects.
+  if not (options.resolution >= 0.0 and options.resolution.is_finite()) {
+    fail :bad_resolution(options.resolution)
+  }
+
+  Scoring.new(@nodes.size, @edges, options.objective, options.resolution)
+}
+
+// The communities that were found. They're numbered from 0, in the order of their first nodes.
+pub type Clustering<Node: Key + Copy + Owned> {
+  nodes: Set<Node>,
+  levels: List<Partition>,
+  // The score before the first pass, and after each one.
+  pub readonly scores: List<F64>,
+}
+
+pub fn Clustering.score(self) -> F64 { @scores[@scores.size - 1] }
+
+// Each community's nodes, in the order that they were added to the graph.
+pub fn Clustering.communities(self) -> List<List<Node>> { @communities_at(@levels.size - 1) }
+
+// A node's position in `communities()`, or none if it wasn't in the graph.
+pub fn Clustering.community_of(self, node: read Node) -> Int? {
+  @community_at(@levels.size - 1, node)
+}
+
+// Level 0 is the finest, and the last is the same as `communities()`. There's at least one.
+pub fn Clustering.level_count(self) -> Size { @levels.size }
+
+pub fn Clustering.communities_at(self, level: Int) -> List<List<Node>> {
+  require 0 <= level < @level_count()
+
+  partition = @levels[level]
+  var communities = List.filled(partition.count, List<Node>())
+  for number, label in partition.labels { communities[label].push(@nodes.key_at(number)) }
+  communities
+}
+
+pub fn Clustering.community_at(self, level: Int, node: read Node) -> Int? {
+  require 0 <= level < @level_count()
+
+  Int(@levels[level].labels[try @nodes.position(node)])
 }

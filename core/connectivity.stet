@@ -44,6 +44,16 @@ pub spec fn lies_inside(finer: [u32], coarser: [u32]) -> Bool {
   }
 }
 
+// There's at least one level. Each covers all the nodes with connected communities, and lies inside
+// the next.
+pub spec fn is_hierarchy(levels: [Partition], edges: [Edge], node_count: Int) -> Bool {
+  levels.size > 0
+    and (every level in levels {
+      level.labels.size == node_count and are_connected(edges, level.labels)
+    })
+    and every at in 1..levels.size { lies_inside(levels[at - 1].labels, levels[at].labels) }
+}
+
 // Splits each proposed community into its connected pieces. That loses no inner edge and leaves
 // fewer pairs to pay for, so it can't lower either score.
 pub fn connected_pieces(edges: [Edge], proposal: Partition) -> Partition {
@@ -59,6 +69,33 @@ pub fn connected_pieces(edges: [Edge], proposal: Partition) -> Partition {
   var sets = UnionFind.new()
   join_inner_edges(edit sets, edges, proposal.labels)
   partition_of(sets, proposal.labels.size)
+}
+
+// Splits every level into its connected pieces, and leaves out any that then repeats the one
+// before.
+pub fn connected_levels(
+  node_count: Size,
+  edges: [Edge],
+  proposals: [Partition],
+) -> List<Partition> {
+  proved require are_among(edges, node_count)
+  require not proposals.is_empty(),
+    every proposal in proposals { proposal.labels.size == node_count }
+  claim is_hierarchy(result, edges, node_count)
+
+  var sets = UnionFind.new(), levels = List<Partition>()
+  for at, proposal in proposals {
+    invariant sets_are_connected(sets, edges, node_count)
+    invariant at == 0 or is_hierarchy(levels, edges, node_count)
+    invariant at > 0 or levels.is_empty()
+    invariant if levels.last() is some(finer) { lies_inside_sets(finer.labels, sets) }
+
+    join_inner_edges(edit sets, edges, proposal.labels)
+    level = partition_of(sets, node_count)
+    if levels.last()?.count != level.count { levels.push(level) }
+  }
+
+  levels
 }
 
 // The same as `are_connected`, for the sets of a union-find.
@@ -104,6 +141,14 @@ spec fn sets_lie_inside(sets: UnionFind, labels: [u32]) -> Bool {
   every a in 0..labels.size {
     every b in 0..labels.size {
       if are_joined(sets, a, b) { labels[a] == labels[b] }
+    }
+  }
+}
+
+spec fn lies_inside_sets(labels: [u32], sets: UnionFind) -> Bool {
+  every a in 0..labels.size {
+    every b in 0..labels.size {
+      if labels[a] == labels[b] { are_joined(sets, a, b) }
     }
   }
 }

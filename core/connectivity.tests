@@ -17,3 +17,8 @@ test "pieces are connected, and score no less than what was proposed" (seed: Int
   expect drawn.is_connected(drawn.labels) == (pieces == Partition.of(drawn.labels))
   expect drawn.score(pieces.labels) >= drawn.score(drawn.labels) - drawn.rounding()
 }
+
+test "levels are split too, and one that then repeats the last is left out" {
+  proposals = [Partition.of([0, 0, 1, 2]), Partition.of([0, 0, 1, 0]), Partition.of([0, 0, 0, 0])]
+  expect connected_levels(4, path, proposals) == [proposals[0], proposals[2]]
+}

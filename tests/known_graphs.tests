@@ -1,0 +1,96 @@
+// Graphs whose best communities are known, seen as a user of the package sees them.
+
+import leiden { Graph, Options }
+
+// Zachary's karate club (1977).
+const friendships = """
+  0-1 0-2 0-3 0-4 0-5 0-6 0-7 0-8 0-10 0-11 0-12 0-13 0-17 0-19 0-21 0-31 1-2 1-3 1-7 1-13 1-17
+  1-19 1-21 1-30 2-3 2-7 2-8 2-9 2-13 2-27 2-28 2-32 3-7 3-12 3-13 4-6 4-10 5-6 5-10 5-16 6-16
+  8-30 8-32 8-33 9-33 13-33 14-32 14-33 15-32 15-33 18-32 18-33 19-33 20-32 20-33 22-32 22-33
+  23-25 23-27 23-29 23-32 23-33 24-25 24-27 24-31 25-31 26-29 26-33 27-33 28-31 28-33 29-32 29-33
+  30-32 30-33 31-32 31-33 32-33
+  """
+
+fn karate_club(weight: F64 = 1.0) -> Graph<Int> {
+  var graph = Graph<Int>.new()
+  for pair in friendships.words() {
+    [a, b] = pair.split('-').filter_map(name => name.to_int()) else panic("{pair} isn't a pair")
+    graph.add_edge(a, b, weight)
+  }
+
+  graph
+}
+
+// Brandes and others (2008) showed that this partition has the highest modularity.
+const best_factions: List<List<Int>> = [
+  [0, 1, 2, 3, 7, 11, 12, 13, 17, 19, 21],
+  [4, 5, 6, 10, 16],
+  [8, 9, 14, 15, 18, 20, 22, 26, 29, 30, 32, 33],
+  [23, 24, 25, 27, 28, 31],
+]
+
+fn in_order(communities: [List<Int>]) -> List<List<Int>> {
+  communities.map(nodes => nodes.sorted()).sorted()
+}
+
+// Cliques of five nodes, each joined to the next by one edge. A node is (clique, position).
+fn ring_of_cliques(count: Size) -> Graph<(Int, Int)> {
+  var graph = Graph<(Int, Int)>.new()
+  for clique in 0..count {
+    for a in 0..5 {
+      for b in 0..a { graph.add_edge((clique, a), (clique, b)) }
+    }
+  }
+
+  for clique in 0..count { graph.add_edge((clique, 0), ((clique + 1) % count, 1)) }
+  graph
+}
+
+test "the karate club's best factions are found, whatever the unit of weight" {
+  found = karate_club(each(1.0, 5e-324, 1e-100, 1e100, F64.max_value())).find_communities()
+  expect in_order(found.communities()) == best_factions
+  expect found.score().is_near(0.4197896, 1e-7)
+}
+
+test "the resolution runs from one community to one for each node" {
+  graph = karate_club()
+  objective = each(leiden.Objective.all)
+  expect graph.find_communities(Options { objective, resolution: 0.0 }).communities().size == 1
+  resolution = each(1000.0, F64.max_value())
+  expect graph.find_communities(Options { objective, resolution }).communities().size == 34
+}
+
+test "modularity merges the cliques of a long ring, and the constant Potts model doesn't" {
+  graph = ring_of_cliques(40)
+  expect graph.find_communities().communities().size < 40
+
+  found = graph.find_communities(Options { objective: :constant_potts, resolution: 0.25 })
+  expect found.communities().size == 40 and found.score() == 40.0 * (10.0 - 0.25 * 10.0)
+  expect found.communities().all(nodes => nodes.all(node => node.0 == nodes[0].0))
+}
+
+test "a ring's cliques are one of the levels below modularity's answer" {
+  found = ring_of_cliques(40).find_communities()
+  sizes = List.filled_by(found.level_count(), level => found.communities_at(level).size)
+  expect sizes.has(40) and sizes.reversed().is_sorted()
+}
+
+test "a graph with no nodes has no communities" {
+  found = Graph<Text>.new().find_communities(Options { objective: each(leiden.Objective.all) })
+  expect found.communities().is_empty() and found.level_count() == 1 and found.score() == 0.0
+  expect found.community_of("ann") is none
+}
+
+test "nodes with no edges between them stay apart, even at resolution 0" {
+  var graph = Graph<Text>.new()
+  graph.add_node("ann")
+  graph.add_edge("bo", "bo")
+  graph.add_edge("cy", "di")
+  found = graph.find_communities(Options { objective: each(leiden.Objective.all), resolution: 0.0 })
+  expect found.communities() == [["ann"], ["bo"], ["cy", "di"]] and found.community_of("di") == 2
+}
+
+test "a resolution that's negative or not finite is refused" {
+  resolution = each(-0.1, F64.nan(), F64.infinity())
+  expect karate_club().find_communities(Options { resolution }) fails :bad_resolution(_)
+}
