@@ -7,7 +7,7 @@ import ./core/connectivity { is_hierarchy }
 import ./core/edge { Edge, are_among }
 import ./core/partition { Partition }
 import ./core/scoring { Scoring }
-import ./core/search { search }
+import ./core/search { Outcome, search }
 
 // Nodes are numbered in 32 bits, which keeps the search's tables small.
 const max_nodes = 0xffff_ffff
@@ -32,14 +32,29 @@ pub data Options {
   // density: the weight for each pair of its nodes that a community needs.
   resolution: F64 = 1.0,
   seed: Int = 0,
+  // The search ends when a pass raises the score by no more than this share of it. With 0 it goes
+  // on while there's any gain, which can take hundreds of passes.
+  tolerance: F64 = 0.0001,
+  // The search also ends after this many passes.
+  max_passes: Size? = none,
 }
 
-pub type InputError = bad_resolution(F64)
+// Where a node is in a list of communities, as in `communities[community][position]`.
+pub data Place { community: Int, position: Int }
+
+pub type InputError =
+  | bad_resolution(F64)
+  | bad_tolerance(F64)
+  | unknown_node(Place)
+  | repeated_node(Place)
 
 InputError is Shown {
   fn text(self) -> Text {
     match self {
       :bad_resolution(value) => "the resolution must be finite and at least 0, not {value}"
+      :bad_tolerance(value) => "the tolerance must be finite and at least 0, not {value}"
+      :unknown_node(at) => "node {at.position} of community {at.community} isn't in the graph"
+      :repeated_node(at) => "node {at.position} of community {at.community} was already listed"
     }
   }
 }
@@ -89,24 +104,90 @@ fn number_or_add<Node: Key + Copy + Owned>(edit nodes: Set<Node>, node: read Nod
 
 // Finds communities that are each connected through their own edges. The answer depends only on
 // the arguments, and on the order in which nodes and edges were added.
-pub fn Graph.find_communities(self, options: Options = Options {}) -> Clustering<Node>
-    fails InputError uses nothing {
+//
+// The search begins from the communities in `start`, each split into its connected pieces. A node
+// that isn't listed there begins alone.
+pub fn Graph.find_communities(
+  self,
+  options: Options = Options {},
+  start: [List<Node>] = [],
+) -> Clustering<Node> fails InputError uses nothing {
   claim if succeeds {
     identical(result.nodes, @nodes) and is_hierarchy(result.levels, @edges, @nodes.size)
   }
 
-  outcome = search(@edges, @scoring(options), Partition.singletons(@nodes.size), options.seed)
-  Clustering { nodes: @nodes, levels: outcome.levels, scores: outcome.scores }
+  @find_communities_while(options, start, _ => true)
+}
+
+// How far a search has got.
+pub data Progress { pass_count: Size, score: F64 }
+
+// The same as `find_communities`, but it asks `should_continue` before each pass, so that you can
+// show progress or keep to a deadline. If that says no, you get the communities found so far.
+pub fn Graph.find_communities_while(
+  self,
+  options: Options,
+  start: [List<Node>] = [],
+  should_continue: fn(Progress) -> Bool,
+) -> Clustering<Node> fails InputError {
+  claim if succeeds {
+    identical(result.nodes, @nodes) and is_hierarchy(result.levels, @edges, @nodes.size)
+  }
+
+  if not is_finite_and_not_negative(options.tolerance) { fail :bad_tolerance(options.tolerance) }
+
+  outcome = search(
+    @edges,
+    @scoring(options),
+    @partition_of(start),
+    options.seed,
+    options.tolerance,
+    scores => {
+      pass_count = scores.size - 1
+      pass_count != options.max_passes
+        and should_continue(Progress { pass_count, score: scores[pass_count] })
+    },
+  )
+
+  Outcome { levels, scores, has_converged } = take outcome
+  Clustering { nodes: @nodes, levels, scores, has_converged }
+}
+
+// Scores any communities, connected or not, by the options' objective and resolution. A node that
+// isn't listed counts as a community of its own.
+pub fn Graph.score(self, communities: [List<Node>], options: Options = Options {}) -> F64
+    fails InputError {
+  scorer = @scoring(options)
+  scorer.score_of(scorer.quality(@edges, @partition_of(communities)))
+}
+
+fn Graph.partition_of(self, communities: [List<Node>]) -> Partition fails InputError {
+  claim if succeeds { result.labels.size == @nodes.size }
+
+  // A community is labeled by its first node, so it can't clash with a node that's left alone.
+  var labels = List.filled_by(@nodes.size, number => u32(number))
+  var is_listed = List.filled(@nodes.size, false)
+  for community, members in communities {
+    var label: u32 = 0
+    for position, node in members {
+      number = @nodes.position(node) else fail :unknown_node(Place { community, position })
+      if is_listed[number] { fail :repeated_node(Place { community, position }) }
+      is_listed[number] = true
+      if position == 0 { label = u32(number) }
+      labels[number] = label
+    }
+  }
+
+  Partition.of(labels)
 }
 
 fn Graph.scoring(self, options: Options) -> Scoring fails InputError {
   // Below 0, a score would reward putting together nodes that no edge connects.
-  if not (options.resolution >= 0.0 and options.resolution.is_finite()) {
-    fail :bad_resolution(options.resolution)
-  }
-
+  if not is_finite_and_not_negative(options.resolution) { fail :bad_resolution(options.resolution) }
   Scoring.new(@nodes.size, @edges, options.objective, options.resolution)
 }
+
+fn is_finite_and_not_negative(value: F64) -> Bool { value >= 0.0 and value.is_finite() }
 
 // The communities that were found. They're numbered from 0, in the order of their first nodes.
 pub type Clustering<Node: Key + Copy + Owned> {
@@ -114,6 +195,8 @@ pub type Clustering<Node: Key + Copy + Owned> {
   levels: List<Partition>,
   // The score before the first pass, and after each one.
   pub readonly scores: List<F64>,
+  // False if the search was stopped early, by `max_passes` or `should_continue`.
+  pub readonly has_converged: Bool,
 }
 
 pub fn Clustering.score(self) -> F64 { @scores[@scores.size - 1] }

@@ -1,4 +1,5 @@
-// Runs passes, each from the answer of the one before, until they stop helping.
+// Runs passes, each from the answer of the one before, until they stop helping or the caller has
+// had enough.
 
 import ./connectivity { connected_levels, connected_pieces, is_hierarchy }
 import ./edge { Edge, are_among }
@@ -13,25 +14,41 @@ pub data Outcome {
   levels: List<Partition>,
   // The score before the first pass, and after each one.
   scores: List<F64>,
+  has_converged: Bool,
 }
 
-pub fn search(edges: [Edge], scoring: Scoring, start: Partition, seed: Int) -> Outcome {
+// Before each pass, `should_continue` is given the scores so far.
+pub fn search(
+  edges: [Edge],
+  scoring: Scoring,
+  start: Partition,
+  seed: Int,
+  tolerance: F64,
+  should_continue: fn([F64]) -> Bool,
+) -> Outcome {
   proved require are_among(edges, start.labels.size)
   claim is_hierarchy(result.levels, edges, start.labels.size)
 
+  node_count = start.labels.size
   network = Network.of(edges, scoring)
   var rng = random.new(seed), partition = connected_pieces(edges, start)
   var quality = scoring.quality(edges, partition), scores: List<F64> = [scoring.score_of(quality)]
-  var proposals: List<Partition> = [partition]
-  loop {
+  var proposals: List<Partition> = [partition], has_converged = false
+  while not has_converged and should_continue(scores) {
     proposals = run_pass(network, partition, edit rng)
     answer = proposals[proposals.size - 1]
-    if answer.labels.size != start.labels.size { panic("a pass keeps every node") }
+    if answer.labels.size != node_count { panic("a pass keeps every node") }
     partition = connected_pieces(edges, answer)
+
     before = replace(edit quality, scoring.quality(edges, partition))
     scores.push(scoring.score_of(quality))
-    if quality <= before { break }
+    has_converged = not is_progress(before, quality, tolerance)
   }
 
-  Outcome { levels: connected_levels(start.labels.size, edges, proposals), scores }
+  Outcome { levels: connected_levels(node_count, edges, proposals), scores, has_converged }
+}
+
+// Progress means a strictly higher quality, so the search can't go round in circles.
+fn is_progress(before: F64, after: F64, tolerance: F64) -> Bool {
+  after - before > tolerance * after.abs()
 }

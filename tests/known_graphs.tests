@@ -1,6 +1,6 @@
 // Graphs whose best communities are known, seen as a user of the package sees them.
 
-import leiden { Graph, Options }
+import leiden { Graph, Options, Place, Progress }
 
 // Zachary's karate club (1977).
 const friendships = """
@@ -93,4 +93,69 @@ test "nodes with no edges between them stay apart, even at resolution 0" {
 test "a resolution that's negative or not finite is refused" {
   resolution = each(-0.1, F64.nan(), F64.infinity())
   expect karate_club().find_communities(Options { resolution }) fails :bad_resolution(_)
+}
+
+test "a search that starts from the best factions keeps them" {
+  graph = karate_club()
+  found = graph.find_communities(Options { seed: each(0..10) }, best_factions)
+  expect in_order(found.communities()) == best_factions
+  expect found.scores == [graph.score(best_factions), graph.score(best_factions)]
+}
+
+test "a node that a partition leaves out is alone, and an empty community is ignored" {
+  options = Options { objective: :constant_potts, resolution: 0.25 }
+  expect karate_club().score([[2, 1, 0], [], [32, 33]], options) == 4.0 - 0.25 * 4.0
+}
+
+test "a partition with an unknown or a repeated node is refused" {
+  graph = karate_club()
+  expect graph.find_communities(start: [[0, 1], [34]]) fails :unknown_node(Place {
+    community: 1,
+    position: 0,
+  })
+
+  expect graph.find_communities(start: [[0, 1], [1]]) fails :repeated_node(Place {
+    community: 1,
+    position: 0,
+  })
+
+  expect graph.score([[5, 6, 5]]) fails :repeated_node(Place { community: 0, position: 2 })
+}
+
+test "with no passes, the answer is the start, split into connected pieces" {
+  found = karate_club().find_communities(Options { max_passes: 0 }, [[4, 10, 32, 33]])
+  expect found.communities().filter(nodes => nodes.size > 1) == [[4, 10], [32, 33]]
+  expect found.scores.size == 1 and found.level_count() == 1 and not found.has_converged
+}
+
+test "a caller sees the score before each pass, and can stop there" {
+  graph = karate_club()
+  var seen = List<Progress>()
+  found = graph.find_communities_while(Options {}, [], progress => {
+    seen.push(progress)
+    progress.pass_count < 1
+  })
+
+  expect seen == [
+    Progress { pass_count: 0, score: graph.score([]) },
+    Progress { pass_count: 1, score: found.score() },
+  ]
+  expect not found.has_converged
+  expect found.communities() == graph.find_communities(Options { max_passes: 1 }).communities()
+}
+
+test "the search ends at the first pass that gains no more than the tolerance" {
+  tolerance = each(0.0, 0.01, 2.0)
+  found = karate_club().find_communities(Options { tolerance })
+  for pass in 1..found.scores.size {
+    is_small = found.scores[pass] - found.scores[pass - 1] <= tolerance * found.scores[pass]
+    expect is_small == (pass == found.scores.size - 1)
+  }
+
+  expect found.has_converged
+}
+
+test "a tolerance that's negative or not finite is refused" {
+  tolerance = each(-0.1, F64.nan(), F64.infinity())
+  expect karate_club().find_communities(Options { tolerance }) fails :bad_tolerance(_)
 }
