@@ -1,3 +1,7 @@
+import ./core/samples { Sample, is_nested, sample }
+
+import random
+
 test "nodes are numbered in the order that they first appear" {
   var graph = Graph<Text>.new()
   graph.add_node("cy")
@@ -13,4 +17,110 @@ test "a weight that isn't positive and finite is refused, and adds no node" {
   weight = each(0.0, -0.0, -1.0, F64.nan(), F64.infinity(), -F64.infinity())
   expect graph.add_edge("ann", "bo", weight) fails :bad_weight(_)
   expect graph.node_count() == 0 and graph.edge_count() == 0
+}
+
+fn graph_of(drawn: Sample) -> Graph<Text> {
+  var graph = Graph<Text>.new()
+  for node in reverse 0..drawn.node_count { graph.add_node("n{node}") }
+  for edge in drawn.edges { graph.add_edge("n{edge.a}", "n{edge.b}", edge.weight) }
+  graph
+}
+
+fn start_of(drawn: Sample) -> List<List<Text>> {
+  var start = List.filled(drawn.node_count, List<Text>())
+  for node, label in drawn.labels { start[label].push("n{node}") }
+  start
+}
+
+// Checks that the lists hold each node once, and agree with the lookup. Returns the lookup's
+// labels.
+fn labels_at(found: Clustering<Text>, level: Int, drawn: Sample) -> List<u32> {
+  communities = found.communities_at(level)
+  expect communities.sum(nodes => nodes.size) == drawn.node_count
+  expect communities.all(nodes => not nodes.is_empty())
+  List.filled_by(drawn.node_count, node => {
+    label = found.community_at(level, "n{node}") else panic("node {node} is missing")
+    expect communities[label].has("n{node}")
+    u32(label)
+  })
+}
+
+type Stop = at_once | after_one_pass | when_done
+
+fn options_of(drawn: Sample, seed: Int, stop: Stop) -> Options {
+  max_passes: Size? = match stop {
+    :at_once => 0
+    :after_one_pass => 1
+    :when_done => none
+  }
+
+  Options { objective: drawn.objective, resolution: drawn.resolution, seed, max_passes }
+}
+
+test "levels are connected and nest, however early the run stops" (seed: Int, stop: Stop) {
+  drawn = sample(seed)
+  found = graph_of(drawn).find_communities(options_of(drawn, seed, stop), start_of(drawn))
+  levels = List.filled_by(found.level_count(), level => labels_at(found, level, drawn))
+  expect levels.all(labels => drawn.is_connected(labels))
+  for at in 1..levels.size {
+    expect is_nested(levels[at - 1], levels[at]) and levels[at - 1] != levels[at]
+  }
+
+  expect found.communities() == found.communities_at(levels.size - 1)
+  expect found.community_of("n0") == found.community_at(levels.size - 1, "n0")
+}
+
+test "scores never fall, and the last is the answer's" (seed: Int, stop: Stop) {
+  drawn = sample(seed)
+  graph = graph_of(drawn)
+  options = options_of(drawn, seed, stop)
+  found = graph.find_communities(options, start_of(drawn))
+  var before = drawn.score(drawn.labels)
+  for score in found.scores {
+    expect score >= before - drawn.rounding()
+    before = score
+  }
+
+  answer = labels_at(found, found.level_count() - 1, drawn)
+  expect found.score().is_near(drawn.score(answer), drawn.rounding())
+  expect found.score() == graph.score(found.communities(), options)
+}
+
+test "the same input and seed give the same answer" (seed: Int) {
+  drawn = sample(seed)
+  options = options_of(drawn, seed, :when_done)
+  first = graph_of(drawn).find_communities(options, start_of(drawn))
+  second = graph_of(drawn).find_communities(options, start_of(drawn))
+  expect first.levels == second.levels and first.scores == second.scores
+}
+
+test "the seed decides where a cycle is cut" {
+  var graph = Graph<Int>.new(), answers = Set<List<List<Int>>>()
+  for node in 0..30 { graph.add_edge(node, (node + 1) % 30) }
+  for seed in 0..5 {
+    answers.add(graph.find_communities(Options { seed }).communities())
+  }
+
+  expect answers.size > 1
+}
+
+test "weights and resolutions of wildly different sizes break no rule" (seed: Int) {
+  extremes = [5e-324, 1e-300, 1e-20, 1.0, 3.0, 1e20, 1e300, F64.max_value()]
+  var drawn = sample(seed), rng = random.stream(seed, 1)
+  for edit edge in drawn.edges { edge.weight = extremes[rng.below(extremes.size)] }
+  drawn.resolution = extremes[rng.below(extremes.size)]
+
+  found = graph_of(drawn).find_communities(options_of(drawn, seed, :when_done), start_of(drawn))
+  expect drawn.is_connected(labels_at(found, found.level_count() - 1, drawn))
+  expect found.has_converged and not found.scores.any(score => score.is_nan())
+
+  // The textbook score would overflow here, so rounding is judged by the largest term of a score.
+  largest = match drawn.objective {
+    :modularity => 1.0
+    :constant_potts => drawn.edges.map(edge => edge.weight).max() else 0.0
+  }
+
+  for pass in 1..found.scores.size {
+    expect found.scores[pass] >= found.scores[pass - 1] - 1e-11 * max(largest, drawn.resolution)
+  }
 }
