@@ -3,7 +3,7 @@
 
 pub module
 
-import ./core/connectivity { is_hierarchy }
+import ./core/connectivity { is_hierarchy, lies_inside }
 import ./core/edge { Edge, are_among }
 import ./core/partition { Partition }
 import ./core/scoring { Scoring }
@@ -76,6 +76,10 @@ pub fn Graph.edge_count(self) -> Size { @edges.size }
 
 // Adds a node, unless it's there already. Only a node that has no edges needs this.
 pub fn Graph.add_node(edit self, node: read Node) fails GraphError {
+  claim fails == (old @nodes.size == max_nodes and not (old @nodes).has(node))
+  claim if succeeds { @nodes.has(node) }
+  claim keeps_numbers(old @nodes, @nodes) and identical(@edges, old @edges)
+
   if @nodes.size == max_nodes and not @nodes.has(node) { fail :too_many_nodes }
   _ = number_or_add(edit @nodes, node)
 }
@@ -83,6 +87,22 @@ pub fn Graph.add_node(edit self, node: read Node) fails GraphError {
 // Adds an undirected edge, and either of its ends that's new. The weights of edges between the
 // same two nodes add up, and a node may have an edge to itself. A failure changes nothing.
 pub fn Graph.add_edge(edit self, a: read Node, b: read Node, weight: F64 = 1.0) fails GraphError {
+  claim if not (weight > 0.0 and weight.is_finite()) {
+    fails
+  } else if old @nodes.size + 2 <= max_nodes {
+    succeeds
+  }
+
+  claim if fails { identical(self, old self) }
+  claim keeps_numbers(old @nodes, @nodes)
+  claim if succeeds {
+    @edges.last() is some(edge)
+      and identical(@edges, old @edges + [edge])
+      and @nodes.position(a) == Int(edge.a)
+      and @nodes.position(b) == Int(edge.b)
+      and identical(edge.weight, weight)
+  }
+
   if not (weight > 0.0 and weight.is_finite()) { fail :bad_weight(weight) }
   if not @has_room_for(a, b) { fail :too_many_nodes }
 
@@ -100,6 +120,11 @@ fn number_or_add<Node: Key + Copy + Owned>(edit nodes: Set<Node>, node: read Nod
   if nodes.position(node) is some(number) { return u32(number) }
   nodes.add(node)
   u32(nodes.size - 1)
+}
+
+// Edges refer to nodes by number, so adding a node mustn't renumber another.
+spec fn keeps_numbers<Node: Key + Copy + Owned>(before: Set<Node>, after: Set<Node>) -> Bool {
+  every node in before { after.position(node) == before.position(node) }
 }
 
 // Finds communities that are each connected through their own edges. The answer depends only on
@@ -198,6 +223,8 @@ pub type Clustering<Node: Key + Copy + Owned> {
   // False if the search was stopped early, by `max_passes` or `should_continue`.
   pub readonly has_converged: Bool,
 }
+  claim @levels.size > 0 and every level in @levels { level.labels.size == @nodes.size }
+  claim every at in 1..@levels.size { lies_inside(@levels[at - 1].labels, @levels[at].labels) }
 
 pub fn Clustering.score(self) -> F64 { @scores[@scores.size - 1] }
 
@@ -214,15 +241,38 @@ pub fn Clustering.level_count(self) -> Size { @levels.size }
 
 pub fn Clustering.communities_at(self, level: Int) -> List<List<Node>> {
   require 0 <= level < @level_count()
+  claim result.size == @levels[level].count
+  claim every number, label in @levels[level].labels { result[label].has(@nodes.key_at(number)) }
+  claim every community, members in result {
+    every node in members { @community_at(level, node) == community }
+  }
+
+  claim result.sum(members => members.size) == @nodes.size
 
   partition = @levels[level]
   var communities = List.filled(partition.count, List<Node>())
-  for number, label in partition.labels { communities[label].push(@nodes.key_at(number)) }
+  for number, label in partition.labels {
+    invariant communities.size == partition.count
+    invariant every done in 0..number {
+      communities[partition.labels[done]].has(@nodes.key_at(done))
+    }
+
+    invariant every community, members in communities {
+      every node in members { @community_at(level, node) == community }
+    }
+
+    invariant communities.sum(members => members.size) == number
+
+    communities[label].push(@nodes.key_at(number))
+  }
+
   communities
 }
 
 pub fn Clustering.community_at(self, level: Int, node: read Node) -> Int? {
   require 0 <= level < @level_count()
+  claim (result is not none) == @nodes.has(node)
+  claim if @nodes.position(node) is some(number) { result == Int(@levels[level].labels[number]) }
 
   Int(@levels[level].labels[try @nodes.position(node)])
 }
