@@ -1,0 +1,122 @@
+// Times the package on large graphs of several shapes, and checks the rules on what it finds.
+// An argument sets the number of nodes.
+
+import leiden { Clustering, Graph, Options }
+
+import graph { UnionFind }
+import random
+
+type Shape = planted | unstructured | hubs | grid | path | star
+
+const group_size = 100
+
+// A pass takes well under a microsecond for each node and edge. This leaves room for a slow, busy
+// machine, but not for a sweep that takes quadratic time.
+const pass_limit_per_item = 20us
+
+data Broken { rule: Text }
+
+fn edges_of(shape: Shape, node_count: Int) -> List<(Int, Int)> {
+  var rng = random.new(1), edges = List<(Int, Int)>()
+  side = node_count.isqrt()
+  for node in 1..node_count {
+    match shape {
+      // Seven in ten edges stay within a group.
+      :planted => for _ in 0..10 {
+        first = node - node % group_size
+        mate = first + rng.below(min(group_size, node_count - first))
+        edges.push((node, if rng.chance(0.7) { mate } else { rng.below(node_count) }))
+      }
+      :unstructured => for _ in 0..3 { edges.push((node, rng.below(node_count))) }
+      // A node attracts new edges in proportion to those that it has.
+      :hubs => for _ in 0..3 {
+        (a, b) = rng.choice(edges) else (0, 0)
+        edges.push((node, if rng.chance(0.5) { a } else { b }))
+      }
+      :grid => {
+        if node % side > 0 { edges.push((node, node - 1)) }
+        if node >= side { edges.push((node, node - side)) }
+      }
+      :path => edges.push((node, node - 1))
+      :star => edges.push((node, 0))
+    }
+  }
+
+  // Real graphs seldom arrive with neighbors side by side.
+  rng.shuffle(edit edges)
+  edges
+}
+
+fn check_levels(found: Clustering<Int>, edges: [(Int, Int)], node_count: Int) {
+  for level in 0..found.level_count() {
+    labels = List.filled_by(
+      node_count,
+      node => found.community_at(level, node) else panic("{node} is lost"),
+    )
+    communities = found.communities_at(level)
+    var pieces = UnionFind.new(), piece_count = node_count
+    for (a, b) in edges {
+      if labels[a] == labels[b] and pieces.union(a, b) { piece_count -= 1 }
+    }
+
+    if piece_count != communities.size { fail Broken { rule: "communities are connected" } }
+    if level + 1 == found.level_count() { break }
+    for nodes in communities {
+      parent = found.community_at(level + 1, nodes[0])
+      if nodes.any(node => found.community_at(level + 1, node) != parent) {
+        fail Broken { rule: "levels nest" }
+      }
+    }
+  }
+}
+
+fn try_shape(shape: Shape, node_count: Int) {
+  edges = edges_of(shape, node_count)
+  var network = Graph<Int>.new()
+  for (a, b) in edges { network.add_edge(a, b) }
+
+  began = Clock.monotonic()
+  found = network.find_communities()
+  took = Clock.monotonic() - began
+  pass_count = found.scores.size - 1
+  Console.print(
+    "{shape}: {edges.size} edges, {pass_count} passes in {took.ms()} ms, "
+      + "{found.communities().size} communities, modularity {found.score().to_fixed(4)}"
+  )
+
+  check_levels(found, edges, node_count)
+  for pass in 1..=pass_count {
+    if found.scores[pass] < found.scores[pass - 1] - 1e-9 {
+      fail Broken { rule: "no pass lowers the score" }
+    }
+  }
+
+  if took > pass_limit_per_item * ((node_count + edges.size) * pass_count) {
+    fail Broken { rule: "a pass takes linear time" }
+  }
+
+  if shape is :planted { check_groups_are_found(network, node_count) }
+}
+
+// Modularity merges small groups in a large graph, but the constant Potts model should find them.
+fn check_groups_are_found(network: Graph<Int>, node_count: Int) {
+  found = network.find_communities(Options { objective: :constant_potts, resolution: 0.02 })
+  var strays = 0
+  for nodes in found.communities() {
+    group = nodes.sorted()[nodes.size / 2] / group_size
+    is_most_of_group = nodes.size > group_size / 2
+    strays += nodes.count(node => not is_most_of_group or node / group_size != group)
+  }
+
+  if strays > node_count / 100 { fail Broken { rule: "planted groups are found" } }
+}
+
+fn main() {
+  node_count = match Env.args() {
+    [] => 100_000
+    [count] => count.to_int() else panic("the argument is a number of nodes")
+    else => panic("there's at most one argument")
+  }
+
+  for shape in Shape.all { try_shape(shape, node_count) }
+}
