@@ -27,7 +27,8 @@ pub fn move_nodes(network: Network, start: Partition, edit rng: Rng) -> Partitio
 
   var work_left = max_full_sweeps * (node_count + network.link_count())
   while not sweep.is_empty() and work_left > 0 {
-    for node in sweep {
+    for at, node in sweep {
+      network.prefetch(sweep, at, assignment.labels)
       neighbors = network.neighbors(node)
       work_left -= 1 + neighbors.size
       is_waiting[node] = false

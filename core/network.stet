@@ -59,6 +59,27 @@ pub fn Network.link_weights(self, node: u32) -> [F64] {
   @weights[@starts[node]..@starts[Int(node) + 1]]
 }
 
+// Call this while visiting `nodes[at]`. Nodes are visited in no useful order, so the search would
+// otherwise spend most of its time waiting for memory. Each stage needs what an earlier one loaded.
+pub inline fn Network.prefetch(self, nodes: [u32], at: Int, labels: [u32]) {
+  if nodes.get(at + 12) is some(node) {
+    @starts.prefetch(node)
+    @masses.prefetch(node)
+    labels.prefetch(node)
+  }
+
+  if nodes.get(at + 6) is some(node) {
+    for link in [@starts[node], @starts[Int(node) + 1] - 1] {
+      @targets.prefetch(link)
+      @weights.prefetch(link)
+    }
+  }
+
+  if nodes.get(at + 2) is some(node) {
+    for neighbor in @neighbors(node).first_items(32) { labels.prefetch(neighbor) }
+  }
+}
+
 // What's gained by merging two groups of nodes, given the weight between them and their masses.
 pub fn Network.gain(self, weight: F64, mass: F64, other_mass: F64) -> F64 {
   // The masses go first. Their product is finite, so a huge penalty can't make this a NaN.
@@ -70,8 +91,11 @@ pub fn Network.aggregate(self, groups: Partition) -> Network {
   members = groups.members()
   var starts: List<Int> = [0], targets = List<u32>(), weights = List<F64>()
   var tally = Tally.new(groups.count)
+  var visited = 0
   for group in 0..groups.count {
     for node in members.of(group) {
+      @prefetch(members.nodes, visited, groups.labels)
+      visited += 1
       link_weights = @link_weights(node)
       for at, neighbor in @neighbors(node) {
         other = groups.labels[neighbor]

@@ -57,7 +57,7 @@ pub fn Partition.totals(self, values: [F64]) -> List<F64> {
 }
 
 // The nodes of each community in turn, in one list.
-pub type Members { starts: List<Int>, nodes: List<u32> }
+pub type Members { starts: List<Int>, pub readonly nodes: List<u32> }
 
 pub fn Partition.members(self) -> Members {
   var starts = List.filled(@count + 1, 0)

@@ -7,15 +7,15 @@ import ./tally { Tally }
 
 import random { Rng }
 
-// The paper's theta, as a share of the node's mean link weight so that the unit doesn't matter. A
-// merge that gains this much less than another is e times less likely to be chosen.
+// The paper's theta, as a share of the node's mean link weight within its community, so that the
+// unit doesn't matter. A merge that gains this much less than another is e times less likely.
 const randomness = 0.01
 
 // A part has the number of the node that it grew from, and that node never leaves it.
 type Part {
   mass: F64,
   // The weight between this part and the rest of its community.
-  boundary: F64 = 0.0,
+  boundary: F64,
   has_grown: Bool = false,
 }
 
@@ -35,22 +35,24 @@ pub fn refine(network: Network, communities: Partition, edit rng: Rng) -> Partit
   node_count = network.node_count()
   var refinement = Refinement {
     labels: List.filled_by(node_count, node => u32(node)),
-    parts: network.masses.map(mass => Part { mass }),
+    parts: List.filled_by(node_count, node => Part {
+      mass: network.masses[node],
+      boundary: inner_weight(network, communities, u32(node)),
+    }),
     tally: Tally.new(node_count),
   }
 
-  // Communities don't affect each other, and taking one at a time keeps its links in the cache.
+  // Communities don't affect each other, and taking one at a time keeps its parts in the cache.
   members = communities.members()
   var order = List<u32>()
   for community, mass in communities.totals(network.masses) {
     order.clear()
     order.extend(members.of(community))
-    for node in order {
-      refinement.parts[node].boundary = inner_weight(network, communities, node)
-    }
-
     rng.shuffle(edit order)
-    for node in order { refinement.visit(network, communities, mass, node, edit rng) }
+    for at, node in order {
+      network.prefetch(order, at, refinement.labels)
+      refinement.visit(network, communities, mass, node, edit rng)
+    }
   }
 
   Partition.of(refinement.labels)
@@ -61,7 +63,8 @@ fn inner_weight(network: Network, communities: Partition, node: u32) -> F64 {
   link_weights = network.link_weights(node)
   var weight = 0.0
   for at, neighbor in network.neighbors(node) {
-    if communities.labels[neighbor] == communities.labels[node] { weight += link_weights[at] }
+    // This is hard to predict, so it's faster without a branch.
+    weight += link_weights[at] * F64(Int(communities.labels[neighbor] == communities.labels[node]))
   }
 
   weight
