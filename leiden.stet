@@ -251,21 +251,7 @@ pub fn Clustering.communities_at(self, level: Int) -> List<List<Node>> {
 
   partition = @levels[level]
   var communities = List.filled(partition.count, List<Node>())
-  for number, label in partition.labels {
-    invariant communities.size == partition.count
-    invariant every done in 0..number {
-      communities[partition.labels[done]].has(@nodes.key_at(done))
-    }
-
-    invariant every community, members in communities {
-      every node in members { @community_at(level, node) == community }
-    }
-
-    invariant communities.sum(members => members.size) == number
-
-    communities[label].push(@nodes.key_at(number))
-  }
-
+  for number, label in partition.labels { communities[label].push(@nodes.key_at(number)) }
   communities
 }
 

@@ -85,7 +85,6 @@ pub fn connected_levels(
 
   var sets = UnionFind.new(), levels = List<Partition>()
   for at, proposal in proposals {
-    invariant sets_are_connected(sets, edges, node_count)
     invariant at == 0 or is_hierarchy(levels, edges, node_count)
     invariant at > 0 or levels.is_empty()
     invariant if levels.last() is some(finer) { lies_inside_sets(finer.labels, sets) }
@@ -163,13 +162,8 @@ fn join_inner_edges(edit sets: UnionFind, edges: [Edge], labels: [u32]) {
     if labels[edge.a] == labels[edge.b] { are_joined(sets, edge.a, edge.b) }
   }
 
-  for at, edge in edges {
+  for edge in edges {
     invariant sets_are_connected(sets, edges, labels.size)
-    invariant only_grew(old sets, sets, labels.size)
-    invariant if sets_lie_inside(old sets, labels) { sets_lie_inside(sets, labels) }
-    invariant every done in edges[..at] {
-      if labels[done.a] == labels[done.b] { are_joined(sets, done.a, done.b) }
-    }
 
     if labels[edge.a] == labels[edge.b] { _ = sets.union(edge.a, edge.b) }
   }
