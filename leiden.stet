@@ -141,6 +141,12 @@ pub fn Graph.find_communities(
     identical(result.nodes, @nodes) and is_hierarchy(result.levels, @edges, @nodes.size)
   }
 
+  // With no start to find fault with, only a bad option is refused.
+  claim if start.is_empty() {
+    succeeds
+      == [options.resolution, options.tolerance].all(value => 0.0 <= value <= F64.max_value())
+  }
+
   @find_communities_while(options, start, _ => true)
 }
 
@@ -229,10 +235,16 @@ pub type Clustering<Node: Key + Copy + Owned> {
 pub fn Clustering.score(self) -> F64 { @scores[@scores.size - 1] }
 
 // Each community's nodes, in the order that they were added to the graph.
-pub fn Clustering.communities(self) -> List<List<Node>> { @communities_at(@levels.size - 1) }
+pub fn Clustering.communities(self) -> List<List<Node>> {
+  claim result == @communities_at(@level_count() - 1)
+
+  @communities_at(@levels.size - 1)
+}
 
 // A node's position in `communities()`, or none if it wasn't in the graph.
 pub fn Clustering.community_of(self, node: read Node) -> Int? {
+  claim result == @community_at(@level_count() - 1, node)
+
   @community_at(@levels.size - 1, node)
 }
 

@@ -124,3 +124,12 @@ test "weights and resolutions of wildly different sizes break no rule" (seed: In
     expect found.scores[pass] >= found.scores[pass - 1] - 1e-11 * max(largest, drawn.resolution)
   }
 }
+
+test "failures say what was wrong" {
+  place = Place { community: 2, position: 1 }
+  expect "{GraphError.bad_weight(-1.5)}" == "an edge's weight must be positive and finite, not -1.5"
+  expect "{InputError.bad_resolution(-2.0)}"
+    == "the resolution must be finite and at least 0, not -2"
+  expect "{InputError.unknown_node(place)}" == "node 1 of community 2 isn't in the graph"
+  expect "{InputError.repeated_node(place)}" == "node 1 of community 2 was already listed"
+}

@@ -1,6 +1,8 @@
 // This file is only here for its proofs, and the package's users can't import it. Generic code is
 // proved for the types that it's called with, so this calls it with numbers and with text.
 
+import ./core/connectivity { are_connected, cuts_no_inner_edge, parts_no_community }
+import ./core/edge { Edge, are_among }
 import ./leiden { Clustering, Graph, Options }
 
 // Two nodes that share a community at one level share one at the next.
@@ -9,6 +11,22 @@ pub proof fn levels_nest(found: Clustering<Text>, level: Int, a: Text, b: Text) 
   claim if found.community_at(level, a) == found.community_at(level, b) {
     found.community_at(level + 1, a) == found.community_at(level + 1, b)
   }
+}
+
+// Nobody is put in a community with others unless they have an edge to one of them. This also shows
+// that `are_connected` can be false.
+pub proof fn no_member_is_stranded(edges: [Edge], labels: [u32], node: Size, other: Size) {
+  require are_connected(edges, labels)
+  require node < labels.size, other < labels.size, node != other, labels[node] == labels[other]
+  claim any edge in edges {
+    (edge.a == node) != (edge.b == node) and labels[edge.a] == labels[edge.b]
+  }
+
+  // Put this node alone on one side. That parts its community, so it has to cut an inner edge.
+  side = range_list(0, labels.size).map(each_node => each_node == node)
+  prove side[node] and not side[other]
+  prove not parts_no_community(side, labels)
+  prove not cuts_no_inner_edge(side, edges, labels)
 }
 
 pub fn cluster_numbers(a: Int, b: Int, options: Options) -> List<List<Int>> {
