@@ -75,7 +75,7 @@ pub fn Graph.node_count(self) -> Size { @nodes.size }
 pub fn Graph.edge_count(self) -> Size { @edges.size }
 
 // Adds a node, unless it's there already. Only a node that has no edges needs this.
-pub fn Graph.add_node(edit self, node: read Node) fails GraphError {
+pub fn Graph.add_node(edit self, node: Node) fails GraphError {
   claim fails == (old @nodes.size == max_nodes and not (old @nodes).has(node))
   claim if succeeds { @nodes.has(node) }
   claim keeps_numbers(old @nodes, @nodes) and identical(@edges, old @edges)
@@ -86,7 +86,7 @@ pub fn Graph.add_node(edit self, node: read Node) fails GraphError {
 
 // Adds an undirected edge, and either of its ends that's new. The weights of edges between the
 // same two nodes add up, and a node may have an edge to itself. A failure changes nothing.
-pub fn Graph.add_edge(edit self, a: read Node, b: read Node, weight: F64 = 1.0) fails GraphError {
+pub fn Graph.add_edge(edit self, a: Node, b: Node, weight: F64 = 1.0) fails GraphError {
   claim if not (weight > 0.0 and weight.is_finite()) {
     fails
   } else if old @nodes.size + 2 <= max_nodes {
@@ -111,12 +111,12 @@ pub fn Graph.add_edge(edit self, a: read Node, b: read Node, weight: F64 = 1.0) 
   @edges.push(Edge { a: first, b: second, weight })
 }
 
-fn Graph.has_room_for(self, a: read Node, b: read Node) -> Bool {
+fn Graph.has_room_for(self, a: Node, b: Node) -> Bool {
   room = max_nodes - @nodes.size
   room >= 2 or room >= Int(not @nodes.has(a)) + Int(a != b and not @nodes.has(b))
 }
 
-fn number_or_add<Node: Key + Copy + Owned>(edit nodes: Set<Node>, node: read Node) -> u32 {
+fn number_or_add<Node: Key + Copy + Owned>(edit nodes: Set<Node>, node: Node) -> u32 {
   if nodes.position(node) is some(number) { return u32(number) }
   nodes.add(node)
   u32(nodes.size - 1)
@@ -242,7 +242,7 @@ pub fn Clustering.communities(self) -> List<List<Node>> {
 }
 
 // A node's position in `communities()`, or none if it wasn't in the graph.
-pub fn Clustering.community_of(self, node: read Node) -> Int? {
+pub fn Clustering.community_of(self, node: Node) -> Int? {
   claim result == @community_at(@level_count() - 1, node)
 
   @community_at(@levels.size - 1, node)
@@ -267,7 +267,7 @@ pub fn Clustering.communities_at(self, level: Int) -> List<List<Node>> {
   communities
 }
 
-pub fn Clustering.community_at(self, level: Int, node: read Node) -> Int? {
+pub fn Clustering.community_at(self, level: Int, node: Node) -> Int? {
   require 0 <= level < @level_count()
   claim (result is not none) == @nodes.has(node)
   claim if @nodes.position(node) is some(number) { result == Int(@levels[level].labels[number]) }

@@ -133,3 +133,12 @@ test "failures say what was wrong" {
   expect "{InputError.unknown_node(place)}" == "node 1 of community 2 isn't in the graph"
   expect "{InputError.repeated_node(place)}" == "node 1 of community 2 was already listed"
 }
+
+test "nodes can be named by pieces of a text, as when a file is read" {
+  var graph = Graph<Text>.new()
+  [ann, bo, cy] = "ann bo cy".words().list() else panic("there are three words")
+  graph.add_edge(ann, bo)
+  graph.add_node(cy)
+  found = graph.find_communities()
+  expect found.community_of(bo) == 0 and found.community_at(0, cy) == 1
+}
