@@ -18,3 +18,24 @@
 4. Each of my nodes is in exactly one community at each level.
 5. The same input and seed give me the same answer.
 6. A sweep over the nodes takes time in proportion to the size of my graph.
+
+## Other rules that a user would notice
+- "The same input" includes the order in which nodes and edges were added.
+- Communities are numbered in the order of their first nodes, and list their nodes in the order that
+  those were added.
+- There's always at least one level, and no level repeats the one before it. A run with no passes has
+  just one.
+- A self-loop counts once in a community's weight, and twice in its node's degree.
+- A graph with no edges has a modularity of 0.
+- A constant Potts score that's too large for a float is reported as an infinity. The search itself
+  isn't affected.
+- An edge that's some 10^308 times lighter than the heaviest loses precision, and may count as 0. For
+  the constant Potts model, the resolution counts as a weight here.
+- A partition that names an unknown node, or a node twice, is refused. An empty community is ignored.
+- `scores[0]` is the starting partition's score after it has been split into connected pieces.
+- `has_converged` means that the last pass gained no more than the tolerance. Another pass might
+  still gain something.
+- Local moving does at most the work of 100 full sweeps at each level, and leaves the rest to coarser
+  levels and later passes.
+- Asking for a level that doesn't exist is the caller's mistake, and panics.
+- A graph holds at most 2^32 − 1 nodes.
