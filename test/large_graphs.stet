@@ -2,50 +2,15 @@
 // An argument sets the number of nodes.
 
 import leiden { Clustering, Graph, Options }
+import ./support/shapes { Shape, edges_of, group_size }
 
 import graph { UnionFind }
-import random
-
-type Shape = planted | unstructured | hubs | grid | path | star
-
-const group_size = 100
 
 // A pass takes well under a microsecond for each node and edge. This leaves room for a slow, busy
 // machine, but not for a sweep that takes quadratic time.
 const pass_limit_per_item = 20us
 
 data Broken { rule: Text }
-
-fn edges_of(shape: Shape, node_count: Int) -> List<(Int, Int)> {
-  var rng = random.new(1), edges = List<(Int, Int)>()
-  side = node_count.isqrt()
-  for node in 1..node_count {
-    match shape {
-      // Seven in ten edges stay within a group.
-      :planted => for _ in 0..10 {
-        first = node - node % group_size
-        mate = first + rng.below(min(group_size, node_count - first))
-        edges.push((node, if rng.chance(0.7) { mate } else { rng.below(node_count) }))
-      }
-      :unstructured => for _ in 0..3 { edges.push((node, rng.below(node_count))) }
-      // A node attracts new edges in proportion to those that it has.
-      :hubs => for _ in 0..3 {
-        (a, b) = rng.choice(edges) else (0, 0)
-        edges.push((node, if rng.chance(0.5) { a } else { b }))
-      }
-      :grid => {
-        if node % side > 0 { edges.push((node, node - 1)) }
-        if node >= side { edges.push((node, node - side)) }
-      }
-      :path => edges.push((node, node - 1))
-      :star => edges.push((node, 0))
-    }
-  }
-
-  // Real graphs seldom arrive with neighbors side by side.
-  rng.shuffle(edit edges)
-  edges
-}
 
 fn check_levels(found: Clustering<Int>, edges: [(Int, Int)], node_count: Int) {
   for level in 0..found.level_count() {

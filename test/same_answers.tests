@@ -1,0 +1,3 @@
+test "a seed gives the answer that was recorded for it" {
+  expect check(recorded[each(0..recorded.size)]) succeeds
+}
