@@ -77,7 +77,11 @@ pub fn Graph.edge_count(self) -> Size { @edges.size }
 // Adds a node, unless it's there already. Only a node that has no edges needs this.
 pub fn Graph.add_node(edit self, node: Node) fails GraphError {
   claim fails == (old @nodes.size == max_nodes and not (old @nodes).has(node))
-  claim if succeeds { @nodes.has(node) }
+  claim if succeeds {
+    @nodes.has(node) and @nodes.size == old @nodes.size + Int(not (old @nodes).has(node))
+  }
+
+  claim if fails { identical(self, old self) }
   claim keeps_numbers(old @nodes, @nodes) and identical(@edges, old @edges)
 
   if @nodes.size == max_nodes and not @nodes.has(node) { fail :too_many_nodes }
@@ -88,9 +92,11 @@ pub fn Graph.add_node(edit self, node: Node) fails GraphError {
 // same two nodes add up, and a node may have an edge to itself. A failure changes nothing.
 pub fn Graph.add_edge(edit self, a: Node, b: Node, weight: F64 = 1.0) fails GraphError {
   claim if not (weight > 0.0 and weight.is_finite()) {
-    fails
-  } else if old @nodes.size + 2 <= max_nodes {
-    succeeds
+    fails :bad_weight(_)
+  } else if size_with(old @nodes, a, b) > max_nodes {
+    fails :too_many_nodes
+  } else {
+    succeeds and @nodes.size == size_with(old @nodes, a, b)
   }
 
   claim if fails { identical(self, old self) }
@@ -104,16 +110,23 @@ pub fn Graph.add_edge(edit self, a: Node, b: Node, weight: F64 = 1.0) fails Grap
   }
 
   if not (weight > 0.0 and weight.is_finite()) { fail :bad_weight(weight) }
-  if not @has_room_for(a, b) { fail :too_many_nodes }
+  if not has_room_for(@nodes, a, b, max_nodes) { fail :too_many_nodes }
 
   first = number_or_add(edit @nodes, a)
   second = number_or_add(edit @nodes, b)
   @edges.push(Edge { a: first, b: second, weight })
 }
 
-fn Graph.has_room_for(self, a: Node, b: Node) -> Bool {
-  room = max_nodes - @nodes.size
-  room >= 2 or room >= Int(not @nodes.has(a)) + Int(a != b and not @nodes.has(b))
+// The limit is a parameter so that a test can reach it.
+fn has_room_for<Node: Key + Copy + Owned>(nodes: Set<Node>, a: Node, b: Node, limit: Size) -> Bool {
+  room = limit - nodes.size
+  room >= 2 or room >= Int(not nodes.has(a)) + Int(a != b and not nodes.has(b))
+}
+
+// How many nodes there would be with both ends of an edge among them.
+spec fn size_with<Node: Key + Copy + Owned>(nodes: Set<Node>, a: Node, b: Node) -> Int {
+  ends = if a == b { [a][..] } else { [a, b][..] }
+  nodes.size + ends.count(end => not nodes.has(end))
 }
 
 fn number_or_add<Node: Key + Copy + Owned>(edit nodes: Set<Node>, node: Node) -> u32 {

@@ -19,6 +19,12 @@ test "a weight that isn't positive and finite is refused, and adds no node" {
   expect graph.node_count() == 0 and graph.edge_count() == 0
 }
 
+test "a graph that's full, or nearly, takes an edge just if its ends fit" {
+  nodes = Set.of([0, 1, 2])
+  (a, b, limit) = (each(0..5), each(0..5), each(3..=5))
+  expect has_room_for(nodes, a, b, limit) == (nodes.union(Set.of([a, b])).size <= limit)
+}
+
 fn graph_of(drawn: Sample) -> Graph<Text> {
   var graph = Graph<Text>.new()
   for node in reverse 0..drawn.node_count { graph.add_node("n{node}") }
