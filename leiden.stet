@@ -3,6 +3,8 @@
 
 pub module
 
+part proofs/leiden
+
 import ./core/connectivity { is_hierarchy, lies_inside }
 import ./core/edge { Edge, are_among }
 import ./core/partition { Partition }
@@ -154,11 +156,7 @@ pub fn Graph.find_communities(
     identical(result.nodes, @nodes) and is_hierarchy(result.levels, @edges, @nodes.size)
   }
 
-  // With no start to find fault with, only a bad option is refused.
-  claim if start.is_empty() {
-    succeeds
-      == [options.resolution, options.tolerance].all(value => 0.0 <= value <= F64.max_value())
-  }
+  claim succeeds == is_good_input(options, start, @nodes)
 
   @find_communities_while(options, start, _ => true)
 }
@@ -177,6 +175,8 @@ pub fn Graph.find_communities_while(
   claim if succeeds {
     identical(result.nodes, @nodes) and is_hierarchy(result.levels, @edges, @nodes.size)
   }
+
+  claim succeeds == is_good_input(options, start, @nodes)
 
   if not is_finite_and_not_negative(options.tolerance) { fail :bad_tolerance(options.tolerance) }
 
@@ -206,23 +206,71 @@ pub fn Graph.score(self, communities: [List<Node>], options: Options = Options {
 }
 
 fn Graph.partition_of(self, communities: [List<Node>]) -> Partition fails InputError {
-  claim if succeeds { result.labels.size == @nodes.size }
+  claim succeeds == lists_known_nodes_once(communities, @nodes)
+  claim if succeeds { is_grouped_as(result.labels, communities, @nodes) }
 
   // A community is labeled by its first node, so it can't clash with a node that's left alone.
   var labels = List.filled_by(@nodes.size, number => u32(number))
   var is_listed = List.filled(@nodes.size, false)
+  spec var places = List.filled(@nodes.size, Place { community: 0, position: 0 })
   for community, members in communities {
+    invariant is_read_up_to(community, 0, communities, @nodes, labels, is_listed, places)
+
     var label: u32 = 0
     for position, node in members {
+      invariant is_read_up_to(community, position, communities, @nodes, labels, is_listed, places)
+      invariant position == 0 or @nodes.position(members[0]) == Int(label)
+
       number = @nodes.position(node) else fail :unknown_node(Place { community, position })
       if is_listed[number] { fail :repeated_node(Place { community, position }) }
       is_listed[number] = true
+      spec places[number] = Place { community, position }
       if position == 0 { label = u32(number) }
       labels[number] = label
     }
   }
 
   Partition.of(labels)
+}
+
+spec fn is_good_input<Node: Key + Copy + Owned>(
+  options: Options,
+  start: [List<Node>],
+  nodes: Set<Node>,
+) -> Bool {
+  [options.resolution, options.tolerance].all(value => 0.0 <= value <= F64.max_value())
+    and lists_known_nodes_once(start, nodes)
+}
+
+// Every node in the lists is in the graph, and no node is in two places.
+spec fn lists_known_nodes_once<Node: Key + Copy + Owned>(
+  communities: [List<Node>],
+  nodes: Set<Node>,
+) -> Bool {
+  every community, members in communities {
+    every position, node in members {
+      nodes.has(node) and every other_community, others in communities {
+        every other_position, other in others {
+          if other == node { other_community == community and other_position == position }
+        }
+      }
+    }
+  }
+}
+
+// Two nodes have the same label just when one of the lists has them both.
+spec fn is_grouped_as<Node: Key + Copy + Owned>(
+  labels: [u32],
+  communities: [List<Node>],
+  nodes: Set<Node>,
+) -> Bool {
+  labels.size == nodes.size and every a in 0..nodes.size {
+    every b in 0..a {
+      (labels[a] == labels[b]) == any members in communities {
+        members.has(nodes.key_at(a)) and members.has(nodes.key_at(b))
+      }
+    }
+  }
 }
 
 fn Graph.scoring(self, options: Options) -> Scoring fails InputError {

@@ -1,0 +1,37 @@
+part of leiden
+
+// What `partition_of` knows on reaching a place in the lists. `places` says where it met each node.
+spec fn is_read_up_to<Node: Key + Copy + Owned>(
+  community: Int,
+  position: Int,
+  communities: [List<Node>],
+  nodes: Set<Node>,
+  labels: [u32],
+  is_listed: [Bool],
+  places: [Place],
+) -> Bool {
+  labels.size == nodes.size
+    and is_listed.size == nodes.size
+    and places.size == nodes.size
+    and (every c, members in communities {
+      every p, node in members {
+        if c < community or (c == community and p < position) {
+          nodes.position(node) is some(number)
+            and is_listed[number]
+            and places[number].community == c
+            and places[number].position == p
+        }
+      }
+    })
+    and every number, at in places {
+      if is_listed[number] {
+        0 <= at.community < communities.size
+          and 0 <= at.position < communities[at.community].size
+          and (at.community < community or (at.community == community and at.position < position))
+          and nodes.position(communities[at.community][at.position]) == number
+          and nodes.position(communities[at.community][0]) == Int(labels[number])
+      } else {
+        labels[number] == number
+      }
+    }
+}
