@@ -6,13 +6,10 @@ pub module
 part proofs/leiden
 
 import ./core/connectivity { is_hierarchy, lies_inside }
-import ./core/edge { Edge, are_among }
+import ./core/edge { Edge, are_among, max_nodes }
 import ./core/partition { Partition }
 import ./core/scoring { Scoring }
 import ./core/search { Outcome, search }
-
-// Nodes are numbered in 32 bits, which keeps the search's tables small.
-const max_nodes = 0xffff_ffff
 
 pub type GraphError = bad_weight(F64) | too_many_nodes
 

@@ -1,5 +1,8 @@
 // Inside the package, nodes are numbered from 0 in the order that they were added.
 
+// Nodes are numbered in 32 bits, which keeps the search's tables small.
+pub const max_nodes = 0xffff_ffff
+
 // An undirected edge. If both ends are the same node, it's a self-loop.
 pub data Edge { a: u32, b: u32, weight: F64 }
 

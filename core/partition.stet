@@ -1,14 +1,20 @@
+must only panic explicitly
+
+import ./edge { max_nodes }
+
 // Says which community each node is in. Communities are numbered from 0 in the order of their
 // first nodes, so two partitions are equal exactly when they group the nodes in the same way.
 pub type Partition { pub readonly labels: List<u32>, pub readonly count: Size }
+  claim @count <= @labels.size <= max_nodes
   claim every label in @labels { label < @count }
   // No community is empty.
   claim every community in 0..@count {
     any label in @labels { label == community }
   }
 
-// Puts nodes together when they have the same label. Labels have to be below the number of nodes.
+// Puts nodes together when they have the same label.
 pub fn Partition.of(labels: [u32]) -> Partition {
+  proved require labels.size <= max_nodes and every label in labels { label < labels.size }
   claim result.labels.size == labels.size
   claim every a in 0..labels.size {
     every b in 0..labels.size {
@@ -18,7 +24,7 @@ pub fn Partition.of(labels: [u32]) -> Partition {
 
   var numbers = List<u32?>.filled(labels.size, none), renumbered = List<u32>(), count = 0
   for at, label in labels {
-    invariant renumbered.size == at
+    invariant renumbered.size == at and count <= at
     invariant every node in 0..at { numbers[labels[node]] == renumbered[node] }
     invariant every known in numbers {
       if known is some(n) { n < count }
@@ -42,6 +48,7 @@ pub fn Partition.of(labels: [u32]) -> Partition {
 
 // Puts each node in a community of its own.
 pub fn Partition.singletons(node_count: Size) -> Partition {
+  proved require node_count <= max_nodes
   claim result.labels.size == node_count
 
   Partition.of(List.filled_by(node_count, node => u32(node)))
@@ -50,6 +57,7 @@ pub fn Partition.singletons(node_count: Size) -> Partition {
 // Adds up a value of each node, for each community.
 pub fn Partition.totals(self, values: [F64]) -> List<F64> {
   require values.size == @labels.size
+  claim result.size == @count
 
   var totals = List.filled(@count, 0.0)
   for node, label in @labels { totals[label] += values[node] }
@@ -58,14 +66,36 @@ pub fn Partition.totals(self, values: [F64]) -> List<F64> {
 
 // The nodes of each community in turn, in one list.
 pub type Members { starts: List<Int>, pub readonly nodes: List<u32> }
+  claim are_rows(@starts, @nodes.size)
+  claim every node in @nodes { node < @nodes.size }
 
 pub fn Partition.members(self) -> Members {
+  claim result.community_count() == @count and result.nodes.size == @labels.size
+
   var starts = List.filled(@count + 1, 0)
-  for label in @labels { starts[Int(label) + 1] += 1 }
-  for community in 0..@count { starts[community + 1] += starts[community] }
+  for node, label in @labels {
+    invariant starts.size == @count + 1 and starts[0] == 0
+    invariant every c in 0..@count { starts[c + 1] == @labels[..node].count(each => each == c) }
+
+    starts[Int(label) + 1] += 1
+  }
+
+  for community in 0..@count {
+    invariant starts.size == @count + 1
+    invariant every c in 0..=community { starts[c] == @labels.count(each => each < c) }
+    invariant every c in community..@count { starts[c + 1] == @labels.count(each => each == c) }
+
+    starts[community + 1] += starts[community]
+  }
 
   var nodes = List.filled(@labels.size, u32(0)), next = copy starts
   for node, label in @labels {
+    invariant every c in 0..@count {
+      next[c] == starts[c] + @labels[..node].count(each => each == c)
+    }
+
+    prove @labels[..node].count(each => each == label) < @labels.count(each => each == label)
+    prove starts[Int(label) + 1] == starts[label] + @labels.count(each => each == label)
     nodes[next[label]] = u32(node)
     next[label] += 1
   }
@@ -73,6 +103,25 @@ pub fn Partition.members(self) -> Members {
   Members { starts, nodes }
 }
 
+pub spec fn Members.community_count(self) -> Int { @starts.size - 1 }
+
+// Where a community begins in `nodes`.
+pub fn Members.start_of(self, community: Int) -> Int {
+  proved require 0 <= community < @community_count()
+
+  @starts[community]
+}
+
 pub fn Members.of(self, community: Int) -> [u32] {
+  proved require 0 <= community < @community_count()
+  claim every node in result { node < @nodes.size }
+
   @nodes[@starts[community]..@starts[community + 1]]
+}
+
+// Each row of a table is at `starts[row]..starts[row + 1]` in one list of this size.
+pub spec fn are_rows(starts: [Int], size: Int) -> Bool {
+  starts.size > 0
+    and (every start in starts { 0 <= start <= size })
+    and every row in 1..starts.size { starts[row - 1] <= starts[row] }
 }

@@ -1,17 +1,22 @@
 // Both objectives reward the weight inside communities, and charge for each pair of nodes that
 // shares one: `penalty` times the product of their masses. So the search needn't tell them apart.
 
-import ./edge { Edge }
+must only panic explicitly
+
+import ./edge { Edge, are_among }
 import ./partition { Partition }
 
 pub type Objective = modularity | constant_potts
+
+// Wide enough for the binary exponent of any float.
+type Exponent = Int where -1101 <= it <= 1101
 
 // An objective, as it applies to one graph. Weights are divided by a power of two, which is exact,
 // so that their sums and products stay in range however large or small the caller's are.
 pub type Scoring {
   objective: Objective,
   resolution: F64,
-  exponent: Int,
+  exponent: Exponent,
   total_weight: F64,
   // A node's mass is its weighted degree for modularity, and 1 for the constant Potts model.
   pub readonly masses: List<F64>,
@@ -24,6 +29,9 @@ pub fn Scoring.new(
   objective: Objective,
   resolution: F64,
 ) -> Scoring {
+  proved require are_among(edges, node_count)
+  claim result.masses.size == node_count
+
   // The constant Potts model's resolution is a weight too, so it's scaled along with the others.
   var heaviest = if objective is :constant_potts { resolution } else { 0.0 }
   for edge in edges { heaviest = max(heaviest, edge.weight) }
@@ -50,6 +58,8 @@ pub fn Scoring.weight_of(self, edge: Edge) -> F64 { edge.weight.ldexp(-@exponent
 
 // The score, up to a positive factor. Compare these and not scores, which can overflow.
 pub fn Scoring.quality(self, edges: [Edge], partition: Partition) -> F64 {
+  proved require partition.labels.size == @masses.size and are_among(edges, @masses.size)
+
   var inside = 0.0
   for edge in edges {
     if partition.labels[edge.a] == partition.labels[edge.b] { inside += @weight_of(edge) }
