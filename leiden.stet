@@ -5,8 +5,10 @@ pub module
 
 part proofs/leiden
 
+must only panic explicitly
+
 import ./core/connectivity { is_hierarchy, lies_inside }
-import ./core/edge { Edge, are_among, max_nodes }
+import ./core/edge { Edge, all_nodes, are_among, max_nodes }
 import ./core/partition { Partition }
 import ./core/scoring { Scoring }
 import ./core/search { Outcome, search }
@@ -129,6 +131,8 @@ spec fn size_with<Node: Key + Copy + Owned>(nodes: Set<Node>, a: Node, b: Node) 
 }
 
 fn number_or_add<Node: Key + Copy + Owned>(edit nodes: Set<Node>, node: Node) -> u32 {
+  proved require nodes.size <= max_nodes and (nodes.size < max_nodes or nodes.has(node))
+
   if nodes.position(node) is some(number) { return u32(number) }
   nodes.add(node)
   u32(nodes.size - 1)
@@ -207,7 +211,7 @@ fn Graph.partition_of(self, communities: [List<Node>]) -> Partition fails InputE
   claim if succeeds { is_grouped_as(result.labels, communities, @nodes) }
 
   // A community is labeled by its first node, so it can't clash with a node that's left alone.
-  var labels = List.filled_by(@nodes.size, number => u32(number))
+  var labels = all_nodes(@nodes.size)
   var is_listed = List.filled(@nodes.size, false)
   spec var places = List.filled(@nodes.size, Place { community: 0, position: 0 })
   for community, members in communities {
@@ -287,6 +291,7 @@ pub type Clustering<Node: Key + Copy + Owned> {
   // False if the search was stopped early, by `max_passes` or `should_continue`.
   pub readonly has_converged: Bool,
 }
+  claim @scores.size > 0
   claim @levels.size > 0 and every level in @levels { level.labels.size == @nodes.size }
   claim every at in 1..@levels.size { lies_inside(@levels[at - 1].labels, @levels[at].labels) }
 

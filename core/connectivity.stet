@@ -2,7 +2,7 @@
 // together, and this module joins them along the graph's own edges. So communities are connected
 // and levels nest whatever the search does, and the proofs needn't follow its arithmetic.
 
-import ./edge { Edge, are_among }
+import ./edge { Edge, are_among, max_nodes }
 import ./partition { Partition }
 
 import graph { UnionFind }
@@ -79,7 +79,7 @@ pub fn connected_levels(
   proposals: [Partition],
 ) -> List<Partition> {
   proved require are_among(edges, node_count)
-  require not proposals.is_empty(),
+  proved require not proposals.is_empty(),
     every proposal in proposals { proposal.labels.size == node_count }
   claim is_hierarchy(result, edges, node_count)
 
@@ -170,6 +170,7 @@ fn join_inner_edges(edit sets: UnionFind, edges: [Edge], labels: [u32]) {
 }
 
 fn partition_of(sets: UnionFind, node_count: Size) -> Partition {
+  proved require node_count <= max_nodes
   claim result.labels.size == node_count
   claim every a in 0..node_count {
     every b in 0..node_count {

@@ -3,6 +3,13 @@
 // Nodes are numbered in 32 bits, which keeps the search's tables small.
 pub const max_nodes = 0xffff_ffff
 
+pub fn all_nodes(node_count: Size) -> List<u32> {
+  require node_count <= max_nodes
+  claim result.size == node_count and every at, node in result { node == at }
+
+  List.filled_by(node_count, node => u32(node))
+}
+
 // An undirected edge. If both ends are the same node, it's a self-loop.
 pub data Edge { a: u32, b: u32, weight: F64 }
 

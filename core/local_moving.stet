@@ -1,6 +1,7 @@
 // The first phase: each node moves to the community where it gains most. After the first sweep,
 // only nodes whose neighbors have moved are visited again.
 
+import ./edge { all_nodes, max_nodes }
 import ./network { Network }
 import ./partition { Partition }
 import ./tally { Tally }
@@ -17,17 +18,26 @@ const max_full_sweeps = 100
 
 // Where each node is, and what each community holds. There are as many labels as nodes.
 type Assignment { labels: List<u32>, masses: List<F64>, sizes: List<u32>, unused: List<u32> }
+  claim @masses.size == @labels.size and @sizes.size == @labels.size and @labels.size <= max_nodes
+  claim (every label in @labels { label < @labels.size })
+    and every label in @unused { label < @labels.size }
+  claim every community, size in @sizes { size == @labels.count(label => label == community) }
+  claim @sizes.sum() == @labels.size and @unused.size == @sizes.count(size => size == 0)
 
 pub fn move_nodes(network: Network, start: Partition, edit rng: Rng) -> Partition {
+  proved require start.labels.size == network.node_count()
+  claim result.labels.size == network.node_count()
+
   node_count = network.node_count()
   var assignment = Assignment.of(network, start), tally = Tally.new(node_count)
-  var sweep = List.filled_by(node_count, node => u32(node)), next_sweep = List<u32>()
+  var sweep = all_nodes(node_count), next_sweep = List<u32>()
   var is_waiting = List.filled(node_count, true)
   rng.shuffle(edit sweep)
 
   var work_left = max_full_sweeps * (node_count + network.link_count())
   while not sweep.is_empty() and work_left > 0 {
     for at, node in sweep {
+      if work_left <= 0 { break }
       network.prefetch(sweep, at, assignment.labels)
       neighbors = network.neighbors(node)
       work_left -= 1 + neighbors.size
@@ -52,10 +62,22 @@ pub fn move_nodes(network: Network, start: Partition, edit rng: Rng) -> Partitio
 }
 
 fn Assignment.of(network: Network, start: Partition) -> Assignment {
+  proved require start.labels.size == network.node_count()
+  claim result.labels == start.labels
+
   node_count = network.node_count()
   var masses = start.totals(network.masses), sizes = List.filled(node_count, u32(0))
   masses.grow_to(node_count, 0.0)
-  for label in start.labels { sizes[label] += 1 }
+  for node, label in start.labels {
+    invariant sizes.size == node_count and sizes.sum() == node
+    invariant every c, size in sizes { size == start.labels[..node].count(each => each == c) }
+
+    sizes[label] += 1
+  }
+
+  prove every c, size in sizes { (size == 0) == (c >= start.count) }
+  prove sizes[..start.count].count(size => size == 0) == 0
+  prove sizes[start.count..].count(size => size == 0) == node_count - start.count
   unused = List.filled_by(node_count - start.count, at => u32(start.count + at))
   Assignment { labels: start.labels, masses, sizes, unused }
 }
@@ -63,6 +85,10 @@ fn Assignment.of(network: Network, start: Partition) -> Assignment {
 // Chooses among the node's own community, its neighbors' and an empty one. A tie goes to its own,
 // and then to the first that was met.
 fn Assignment.best_community(self, network: Network, node: u32, edit tally: Tally) -> u32 {
+  proved require node < network.node_count() and @labels.size == network.node_count()
+  proved require tally.community_count() == network.node_count()
+  claim result < network.node_count() and tally.community_count() == network.node_count()
+
   link_weights = network.link_weights(node)
   var strength = 0.0
   for at, neighbor in network.neighbors(node) {
@@ -77,7 +103,8 @@ fn Assignment.best_community(self, network: Network, node: u32, edit tally: Tall
   if @sizes[own] > 1 {
     best_gain += network.gain(tally.weight_to(own), mass, @masses[own] - mass)
     if best_gain < 0.0 {
-      best = @unused.last() else panic("a label is free whenever two nodes share one")
+      proof a_label_is_free(@sizes, own)
+      best = @unused.last() else never
       best_gain = 0.0
     }
   }
@@ -91,8 +118,17 @@ fn Assignment.best_community(self, network: Network, node: u32, edit tally: Tall
   best
 }
 
+// There are as many labels as nodes, so one is free whenever two nodes share another.
+proof fn a_label_is_free(sizes: [u32], shared_label: Int) {
+  require sizes.sum() == sizes.size, 0 <= shared_label < sizes.size, sizes[shared_label] > 1
+  claim sizes.count(size => size == 0) > 0
+}
+
 // If the community is empty, it has to be the last of the unused ones.
 fn Assignment.move(edit self, node: u32, mass: F64, community: u32) {
+  proved require node < @labels.size and community < @labels.size and community != @labels[node]
+  claim @labels == (old @labels).with_item_at(node, community)
+
   if @sizes[community] == 0 { _ = @unused.pop() }
   @masses[community] += mass
   @sizes[community] += 1

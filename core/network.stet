@@ -1,8 +1,6 @@
 // The graph as the search sees it, in compressed sparse rows. Each edge is a link from both of its
 // ends. Self-loops are left out, since they're inside a community wherever their node goes.
 
-must only panic explicitly
-
 import ./edge { Edge, are_among, max_nodes }
 import ./partition { Partition, are_rows }
 import ./scoring { Scoring }
@@ -57,6 +55,9 @@ pub fn Network.of(edges: [Edge], scoring: Scoring) -> Network {
 
     if not is_link(edge, scoring) { continue }
     for (source, target) in [(edge.a, edge.b), (edge.b, edge.a)] {
+      prove links_from(source, edges[..at], scoring) < links_from(source, edges, scoring)
+      prove starts[Int(source) + 1] == starts[source] + links_from(source, edges, scoring)
+      prove starts[Int(source) + 1] <= link_count
       targets[next[source]] = target
       weights[next[source]] = scoring.weight_of(edge)
       next[source] += 1

@@ -1,6 +1,4 @@
-must only panic explicitly
-
-import ./edge { max_nodes }
+import ./edge { all_nodes, max_nodes }
 
 // Says which community each node is in. Communities are numbered from 0 in the order of their
 // first nodes, so two partitions are equal exactly when they group the nodes in the same way.
@@ -11,6 +9,16 @@ pub type Partition { pub readonly labels: List<u32>, pub readonly count: Size }
   claim every community in 0..@count {
     any label in @labels { label == community }
   }
+  claim is_in_order(@labels)
+
+// Before any node, each lower label has been used.
+pub spec fn is_in_order(labels: [u32]) -> Bool {
+  every node, label in labels {
+    every lower in 0..Int(label) {
+      any earlier in 0..node { labels[earlier] == lower }
+    }
+  }
+}
 
 // Puts nodes together when they have the same label.
 pub fn Partition.of(labels: [u32]) -> Partition {
@@ -25,6 +33,11 @@ pub fn Partition.of(labels: [u32]) -> Partition {
   var numbers = List<u32?>.filled(labels.size, none), renumbered = List<u32>(), count = 0
   for at, label in labels {
     invariant renumbered.size == at and count <= at
+    invariant is_in_order(renumbered)
+    invariant every community in 0..count {
+      any earlier in 0..at { renumbered[earlier] == community }
+    }
+
     invariant every node in 0..at { numbers[labels[node]] == renumbered[node] }
     invariant every known in numbers {
       if known is some(n) { n < count }
@@ -51,7 +64,16 @@ pub fn Partition.singletons(node_count: Size) -> Partition {
   proved require node_count <= max_nodes
   claim result.labels.size == node_count
 
-  Partition.of(List.filled_by(node_count, node => u32(node)))
+  Partition.of(all_nodes(node_count))
+}
+
+// Merges the communities that `groups` puts together. Each takes its group's number.
+pub fn Partition.merged_by(self, groups: Partition) -> Partition {
+  proved require groups.labels.size == @count
+  claim result.count == groups.count and result.labels.size == @labels.size
+  claim every node, label in @labels { result.labels[node] == groups.labels[label] }
+
+  Partition { labels: @labels.map(label => groups.labels[label]), count: groups.count }
 }
 
 // Adds up a value of each node, for each community.

@@ -9,5 +9,6 @@ test "a community's members are listed in order" {
   expect members.of(0) == [0, 2] and members.of(1) == [1, 4] and members.of(2) == [3]
 }
 
+expect Partition.of([4, 0, 4, 2, 0]).merged_by(Partition.of([0, 1, 0])).labels == [0, 1, 0, 0, 1]
 expect Partition.singletons(3).labels == [0, 1, 2]
 expect Partition.singletons(0).count == 0

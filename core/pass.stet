@@ -1,6 +1,7 @@
 // One pass of the Leiden algorithm: local moving, refinement and aggregation, on ever coarser
 // networks, until every community is a single node.
 
+import ./connectivity { lies_inside }
 import ./local_moving { move_nodes }
 import ./network { Network }
 import ./partition { Partition }
@@ -10,17 +11,37 @@ import random { Rng }
 
 // `communities` divides the current network's nodes, and each level divides the original ones.
 type Pass { communities: Partition, levels: List<Partition> = [] }
+  claim every level in @levels { level.labels.size == @levels[0].labels.size }
+  claim if @levels.last() is some(level) { level.count == @communities.labels.size }
+
+spec fn Pass.original_count(self) -> Int { (@levels.last() else @communities).labels.size }
 
 // Returns the levels that the pass built, from the finest to its answer. There's at least one.
 pub fn run_pass(network: Network, start: Partition, edit rng: Rng) -> List<Partition> {
+  proved require start.labels.size == network.node_count()
+  claim result.size > 0 and every level in result { level.labels.size == network.node_count() }
+
   var pass = Pass { communities: start }
   var next = pass.coarsen(network, edit rng)
-  while next is some(coarser) { next = pass.coarsen(coarser, edit rng) }
+  while next is some(coarser) {
+    invariant if next is some(n) { pass.communities.labels.size == n.node_count() }
+    invariant pass.original_count() == network.node_count()
+    decreases if next is some(n) { n.node_count() + 1 } else { 0 }
+
+    next = pass.coarsen(coarser, edit rng)
+  }
+
   if pass.levels.is_empty() { [Partition.singletons(network.node_count())] } else { pass.levels }
 }
 
 // Adds a level and returns its network, which has fewer nodes. Returns none if nothing merges.
 fn Pass.coarsen(edit self, network: Network, edit rng: Rng) -> Network? {
+  proved require @communities.labels.size == network.node_count()
+  claim @original_count() == (old self).original_count()
+  claim if result is some(coarser) {
+    coarser.node_count() < network.node_count() and @communities.labels.size == coarser.node_count()
+  }
+
   communities = move_nodes(network, @communities, edit rng)
   if communities.count == network.node_count() { return none }
 
@@ -30,7 +51,7 @@ fn Pass.coarsen(edit self, network: Network, edit rng: Rng) -> Network? {
   if parts.count == network.node_count() { parts = communities }
 
   level = match @levels.last() {
-    some(finer) => Partition.of(finer.labels.map(node => parts.labels[node]))
+    some(finer) => finer.merged_by(parts)
     none => parts
   }
 
@@ -41,7 +62,29 @@ fn Pass.coarsen(edit self, network: Network, edit rng: Rng) -> Network? {
 
 // Each part starts the next level in the community that it was refined from.
 fn communities_of_parts(parts: Partition, communities: Partition) -> Partition {
+  proved require lies_inside(parts.labels, communities.labels)
+  claim result.labels.size == parts.count
+  claim every node, part in parts.labels {
+    every other, other_part in parts.labels {
+      (result.labels[part] == result.labels[other_part])
+        == (communities.labels[node] == communities.labels[other])
+    }
+  }
+
   var labels = List.filled(parts.count, u32(0))
-  for node, part in parts.labels { labels[part] = communities.labels[node] }
+  for node, part in parts.labels {
+    invariant labels.size == parts.count
+    invariant every done in 0..node { labels[parts.labels[done]] == communities.labels[done] }
+
+    labels[part] = communities.labels[node]
+  }
+
+  // Each community has a part, so its number is below the number of parts.
+  prove every community in 0..communities.count { labels.has(u32(community)) }
+  proof pigeonhole(
+    range_list(0, communities.count),
+    community => community,
+    labels.map(label => Int(label)),
+  )
   Partition.of(labels)
 }

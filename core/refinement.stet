@@ -1,6 +1,8 @@
 // The second phase: each community is rebuilt from single nodes, by merges along its own edges.
 // The parts become the next level's nodes, so a later move can take a whole part elsewhere.
 
+import ./connectivity { lies_inside }
+import ./edge { all_nodes }
 import ./network { Network }
 import ./partition { Partition }
 import ./tally { Tally }
@@ -29,12 +31,23 @@ type Refinement {
   choices: List<Choice> = [],
   odds: List<F64> = [],
 }
+  claim @parts.size == @labels.size and @tally.community_count() == @labels.size
+  claim (every label in @labels { label < @labels.size }) and @tally.communities.is_empty()
+
+// Each node's part grew from a node of the same community.
+spec fn Refinement.stays_within(self, communities: Partition) -> Bool {
+  @labels.size == communities.labels.size
+    and every node, part in @labels { communities.labels[part] == communities.labels[node] }
+}
 
 // Divides each community into connected parts.
 pub fn refine(network: Network, communities: Partition, edit rng: Rng) -> Partition {
+  proved require communities.labels.size == network.node_count()
+  claim lies_inside(result.labels, communities.labels)
+
   node_count = network.node_count()
   var refinement = Refinement {
-    labels: List.filled_by(node_count, node => u32(node)),
+    labels: all_nodes(node_count),
     parts: List.filled_by(node_count, node => Part {
       mass: network.masses[node],
       boundary: inner_weight(network, communities, u32(node)),
@@ -60,6 +73,8 @@ pub fn refine(network: Network, communities: Partition, edit rng: Rng) -> Partit
 
 // The weight between a node and the rest of its community.
 fn inner_weight(network: Network, communities: Partition, node: u32) -> F64 {
+  proved require node < network.node_count() and communities.labels.size == network.node_count()
+
   link_weights = network.link_weights(node)
   var weight = 0.0
   for at, neighbor in network.neighbors(node) {
@@ -85,12 +100,20 @@ fn Refinement.visit(
   node: u32,
   edit rng: Rng,
 ) {
+  proved require node < network.node_count() and communities.labels.size == network.node_count()
+  proved require @stays_within(communities)
+  claim @stays_within(communities)
+
   alone = @parts[node]
   if alone.has_grown or not alone.is_well_connected(network, community_mass) { return }
 
   link_weights = network.link_weights(node)
   var link_count = 0
   for at, neighbor in network.neighbors(node) {
+    invariant every part in @tally.communities {
+      communities.labels[part] == communities.labels[node]
+    }
+
     if communities.labels[neighbor] == communities.labels[node] {
       @tally.add(@labels[neighbor], link_weights[at])
       link_count += 1
@@ -102,6 +125,10 @@ fn Refinement.visit(
   @choices.clear()
   @choices.push(Choice { part: node, gain: 0.0 })
   for part in @tally.communities {
+    invariant every choice in @choices {
+      choice.part < @labels.size and communities.labels[choice.part] == communities.labels[node]
+    }
+
     gain = network.gain(@tally.weight_to(part), alone.mass, @parts[part].mass)
     if gain >= 0.0 and @parts[part].is_well_connected(network, community_mass) {
       @choices.push(Choice { part, gain })
@@ -122,6 +149,8 @@ fn Refinement.visit(
 
 // Picks a part at random, strongly favoring those that gain most.
 fn choose(choices: [Choice], mean_weight: F64, edit odds: List<F64>, edit rng: Rng) -> u32 {
+  claim any choice in choices { choice.part == result }
+
   var best_gain = 0.0
   for choice in choices { best_gain = max(best_gain, choice.gain) }
 

@@ -1,8 +1,6 @@
 // Both objectives reward the weight inside communities, and charge for each pair of nodes that
 // shares one: `penalty` times the product of their masses. So the search needn't tell them apart.
 
-must only panic explicitly
-
 import ./edge { Edge, are_among }
 import ./partition { Partition }
 

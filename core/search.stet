@@ -26,7 +26,8 @@ pub fn search(
   tolerance: F64,
   should_continue: fn([F64]) -> Bool,
 ) -> Outcome {
-  proved require are_among(edges, start.labels.size)
+  proved require are_among(edges, start.labels.size) and scoring.masses.size == start.labels.size
+  claim result.scores.size > 0
   claim is_hierarchy(result.levels, edges, start.labels.size)
 
   node_count = start.labels.size
@@ -37,7 +38,6 @@ pub fn search(
   while not has_converged and should_continue(scores) {
     proposals = run_pass(network, partition, edit rng)
     answer = proposals[proposals.size - 1]
-    if answer.labels.size != node_count { panic("a pass keeps every node") }
     partition = connected_pieces(edges, answer)
 
     before = replace(edit quality, scoring.quality(edges, partition))

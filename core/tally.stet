@@ -1,5 +1,3 @@
-must only panic explicitly
-
 // Adds up the weight that leads to each community. Clearing it only touches the communities that
 // were met, which is what makes a visit to a node cost its degree and not the size of the graph.
 pub type Tally { weights: List<F64>, pub readonly communities: List<u32> }
