@@ -44,27 +44,33 @@ pub spec fn lies_inside(finer: [u32], coarser: [u32]) -> Bool {
   }
 }
 
-// There's at least one level. Each covers all the nodes with connected communities, and lies inside
-// the next.
-pub spec fn is_hierarchy(levels: [Partition], edges: [Edge], node_count: Int) -> Bool {
+// There's at least one level. Each covers all the nodes, and lies inside the next.
+pub spec fn are_nested(levels: [Partition], node_count: Int) -> Bool {
   levels.size > 0
-    and (every level in levels {
-      level.labels.size == node_count and are_connected(edges, level.labels)
-    })
+    and (every level in levels { level.labels.size == node_count })
     and every at in 1..levels.size { lies_inside(levels[at - 1].labels, levels[at].labels) }
+}
+
+// The levels nest, none repeats the one before, and all their communities are connected.
+pub spec fn is_hierarchy(levels: [Partition], edges: [Edge], node_count: Int) -> Bool {
+  are_nested(levels, node_count)
+    and (every level in levels { are_connected(edges, level.labels) })
+    and every at in 1..levels.size { levels[at - 1] != levels[at] }
+}
+
+// The proposal was split just as far as it had to be: into connected communities, without cutting
+// any edge that it had inside one.
+pub spec fn are_pieces_of(pieces: [u32], proposal: [u32], edges: [Edge]) -> Bool {
+  are_connected(edges, pieces) and lies_inside(pieces, proposal) and every edge in edges {
+    if proposal[edge.a] == proposal[edge.b] { pieces[edge.a] == pieces[edge.b] }
+  }
 }
 
 // Splits each proposed community into its connected pieces. That loses no inner edge and leaves
 // fewer pairs to pay for, so it can't lower either score.
 pub fn connected_pieces(edges: [Edge], proposal: Partition) -> Partition {
   proved require are_among(edges, proposal.labels.size)
-  claim are_connected(edges, result.labels)
-  claim lies_inside(result.labels, proposal.labels)
-  claim every edge in edges {
-    if proposal.labels[edge.a] == proposal.labels[edge.b] {
-      result.labels[edge.a] == result.labels[edge.b]
-    }
-  }
+  claim are_pieces_of(result.labels, proposal.labels, edges)
 
   var sets = UnionFind.new()
   join_inner_edges(edit sets, edges, proposal.labels)
@@ -78,23 +84,40 @@ pub fn connected_levels(
   edges: [Edge],
   proposals: [Partition],
 ) -> List<Partition> {
-  proved require are_among(edges, node_count)
-  proved require not proposals.is_empty(),
-    every proposal in proposals { proposal.labels.size == node_count }
+  proved require are_among(edges, node_count) and are_nested(proposals, node_count)
   claim is_hierarchy(result, edges, node_count)
+  claim keeps_proposals(result, proposals, edges)
 
   var sets = UnionFind.new(), levels = List<Partition>()
   for at, proposal in proposals {
     invariant at == 0 or is_hierarchy(levels, edges, node_count)
-    invariant at > 0 or levels.is_empty()
+    invariant at == 0 or keeps_proposals(levels, proposals[..at], edges)
+    invariant at == 0 or sets_lie_inside(sets, proposals[at - 1].labels)
+    invariant at > 0
+      or (levels.is_empty() and every node in 0..node_count { sets.smallest_in_set(node) == node })
     invariant if levels.last() is some(finer) { lies_inside_sets(finer.labels, sets) }
 
+    prove sets_lie_inside(sets, proposal.labels)
     join_inner_edges(edit sets, edges, proposal.labels)
     level = partition_of(sets, node_count)
-    if levels.last()?.count != level.count { levels.push(level) }
+    prove are_pieces_of(level.labels, proposal.labels, edges)
+    if levels.last() != level { levels.push(level) }
   }
 
   levels
+}
+
+// No proposal is lost, no level is made up, and the last level comes from the last proposal.
+pub spec fn keeps_proposals(levels: [Partition], proposals: [Partition], edges: [Edge]) -> Bool {
+  levels.last() is some(answer)
+    and proposals.last() is some(last)
+    and are_pieces_of(answer.labels, last.labels, edges)
+    and (every proposal in proposals {
+      any level in levels { are_pieces_of(level.labels, proposal.labels, edges) }
+    })
+    and every level in levels {
+      any proposal in proposals { are_pieces_of(level.labels, proposal.labels, edges) }
+    }
 }
 
 // The same as `are_connected`, for the sets of a union-find.

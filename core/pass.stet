@@ -1,7 +1,7 @@
 // One pass of the Leiden algorithm: local moving, refinement and aggregation, on ever coarser
 // networks, until every community is a single node.
 
-import ./connectivity { lies_inside }
+import ./connectivity { are_nested, lies_inside }
 import ./local_moving { move_nodes }
 import ./network { Network }
 import ./partition { Partition }
@@ -11,7 +11,7 @@ import random { Rng }
 
 // `communities` divides the current network's nodes, and each level divides the original ones.
 type Pass { communities: Partition, levels: List<Partition> = [] }
-  claim every level in @levels { level.labels.size == @levels[0].labels.size }
+  claim @levels.is_empty() or are_nested(@levels, @levels[0].labels.size)
   claim if @levels.last() is some(level) { level.count == @communities.labels.size }
 
 spec fn Pass.original_count(self) -> Int { (@levels.last() else @communities).labels.size }
@@ -19,7 +19,7 @@ spec fn Pass.original_count(self) -> Int { (@levels.last() else @communities).la
 // Returns the levels that the pass built, from the finest to its answer. There's at least one.
 pub fn run_pass(network: Network, start: Partition, edit rng: Rng) -> List<Partition> {
   proved require start.labels.size == network.node_count()
-  claim result.size > 0 and every level in result { level.labels.size == network.node_count() }
+  claim are_nested(result, network.node_count())
 
   var pass = Pass { communities: start }
   var next = pass.coarsen(network, edit rng)

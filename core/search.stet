@@ -1,7 +1,7 @@
 // Runs passes, each from the answer of the one before, until they stop helping or the caller has
 // had enough.
 
-import ./connectivity { connected_levels, connected_pieces, is_hierarchy }
+import ./connectivity { are_nested, connected_levels, connected_pieces, is_hierarchy }
 import ./edge { Edge, are_among }
 import ./network { Network }
 import ./partition { Partition }
@@ -36,6 +36,8 @@ pub fn search(
   var quality = scoring.quality(edges, partition), scores: List<F64> = [scoring.score_of(quality)]
   var proposals: List<Partition> = [partition], has_converged = false
   while not has_converged and should_continue(scores) {
+    invariant are_nested(proposals, node_count)
+
     proposals = run_pass(network, partition, edit rng)
     answer = proposals[proposals.size - 1]
     partition = connected_pieces(edges, answer)
