@@ -7,9 +7,9 @@ part proofs/leiden
 
 must only panic explicitly
 
-import ./core/connectivity { is_hierarchy, lies_inside }
+import ./core/connectivity { connected_pieces, is_hierarchy, lies_inside }
 import ./core/edge { Edge, all_nodes, are_among, max_nodes }
-import ./core/partition { Partition }
+import ./core/partition { Partition, same_groups_are_equal }
 import ./core/scoring { Scoring }
 import ./core/search { Outcome, search }
 
@@ -159,6 +159,18 @@ pub fn Graph.find_communities(
 
   claim succeeds == is_good_input(options, start, @nodes)
 
+  // The first score is that of the start's connected pieces, and the last is the answer's.
+  claim if succeeds {
+    identical(
+      result.scores[0],
+      @scoring(options).score(@edges, connected_pieces(@edges, @partition_of(start))),
+    ) and identical(result.score(), @scoring(options).score(@edges, result.answer()))
+  }
+
+  claim if succeeds and result.scores.size == 1 {
+    result.answer() == connected_pieces(@edges, @partition_of(start))
+  }
+
   @find_communities_while(options, start, _ => true)
 }
 
@@ -178,6 +190,18 @@ pub fn Graph.find_communities_while(
   }
 
   claim succeeds == is_good_input(options, start, @nodes)
+
+  // The first score is that of the start's connected pieces, and the last is the answer's.
+  claim if succeeds {
+    identical(
+      result.scores[0],
+      @scoring(options).score(@edges, connected_pieces(@edges, @partition_of(start))),
+    ) and identical(result.score(), @scoring(options).score(@edges, result.answer()))
+  }
+
+  claim if succeeds and result.scores.size == 1 {
+    result.answer() == connected_pieces(@edges, @partition_of(start))
+  }
 
   if not is_finite_and_not_negative(options.tolerance) { fail :bad_tolerance(options.tolerance) }
 
@@ -202,8 +226,11 @@ pub fn Graph.find_communities_while(
 // isn't listed counts as a community of its own.
 pub fn Graph.score(self, communities: [List<Node>], options: Options = Options {}) -> F64
     fails InputError {
-  scorer = @scoring(options)
-  scorer.score_of(scorer.quality(@edges, @partition_of(communities)))
+  claim succeeds
+    == (0.0 <= options.resolution <= F64.max_value()
+      and lists_known_nodes_once(communities, @nodes))
+
+  @scoring(options).score(@edges, @partition_of(communities))
 }
 
 fn Graph.partition_of(self, communities: [List<Node>]) -> Partition fails InputError {
@@ -295,6 +322,8 @@ pub type Clustering<Node: Key + Copy + Owned> {
   claim @levels.size > 0 and every level in @levels { level.labels.size == @nodes.size }
   claim every at in 1..@levels.size { lies_inside(@levels[at - 1].labels, @levels[at].labels) }
 
+spec fn Clustering.answer(self) -> Partition { @levels[@levels.size - 1] }
+
 pub fn Clustering.score(self) -> F64 { @scores[@scores.size - 1] }
 
 // Each community's nodes, in the order that they were added to the graph.
@@ -323,10 +352,26 @@ pub fn Clustering.communities_at(self, level: Int) -> List<List<Node>> {
   }
 
   claim result.sum(members => members.size) == @nodes.size
+  claim lists_known_nodes_once(result, @nodes)
+    and is_grouped_as(@levels[level].labels, result, @nodes)
 
   partition = @levels[level]
   var communities = List.filled(partition.count, List<Node>())
-  for number, label in partition.labels { communities[label].push(@nodes.key_at(number)) }
+  for number, label in partition.labels {
+    invariant communities.size == partition.count and lists_known_nodes_once(communities, @nodes)
+    invariant every community, members in communities {
+      every node in members {
+        @nodes.position(node) is some(n) and n < number and partition.labels[n] == community
+      }
+    }
+
+    invariant every done in 0..number {
+      communities[partition.labels[done]].has(@nodes.key_at(done))
+    }
+
+    communities[label].push(@nodes.key_at(number))
+  }
+
   communities
 }
 

@@ -3,7 +3,7 @@
 // and levels nest whatever the search does, and the proofs needn't follow its arithmetic.
 
 import ./edge { Edge, are_among, max_nodes }
-import ./partition { Partition }
+import ./partition { Partition, same_groups_are_equal }
 
 import graph { UnionFind }
 
@@ -118,6 +118,39 @@ pub spec fn keeps_proposals(levels: [Partition], proposals: [Partition], edges: 
     and every level in levels {
       any proposal in proposals { are_pieces_of(level.labels, proposal.labels, edges) }
     }
+}
+
+// There's only one way to split a proposal into its pieces.
+pub proof fn pieces_are_unique(
+  first: Partition,
+  second: Partition,
+  proposal: [u32],
+  edges: [Edge],
+) {
+  require are_pieces_of(first.labels, proposal, edges),
+    are_pieces_of(second.labels, proposal, edges)
+  claim first == second
+
+  pieces_lie_inside(first.labels, second.labels, proposal, edges)
+  pieces_lie_inside(second.labels, first.labels, proposal, edges)
+  same_groups_are_equal(first, second)
+}
+
+proof fn pieces_lie_inside(first: List<u32>, second: List<u32>, proposal: [u32], edges: [Edge]) {
+  require are_pieces_of(first, proposal, edges), are_pieces_of(second, proposal, edges)
+  claim lies_inside(first, second)
+
+  // Put one of the second's communities on one side. That cuts none of the first's inner edges.
+  prove every node in 0..first.size {
+    every other in 0..first.size {
+      if first[node] == first[other] { second[node] == second[other] }
+    }
+  } by {
+    side = second.map(label => label == second[node])
+    prove cuts_no_inner_edge(side, edges, first)
+    prove parts_no_community(side, first)
+    prove side[node]
+  }
 }
 
 // The same as `are_connected`, for the sets of a union-find.

@@ -147,3 +147,28 @@ pub spec fn are_rows(starts: [Int], size: Int) -> Bool {
     and (every start in starts { 0 <= start <= size })
     and every row in 1..starts.size { starts[row - 1] <= starts[row] }
 }
+
+// There's only one way to number a grouping.
+pub proof fn same_groups_are_equal(first: Partition, second: Partition) {
+  require first.labels.size == second.labels.size
+  require every a in 0..first.labels.size {
+    every b in 0..a {
+      (first.labels[a] == first.labels[b]) == (second.labels[a] == second.labels[b])
+    }
+  }
+
+  claim first == second
+
+  same_groups_agree_below(first.labels, second.labels, first.labels.size)
+}
+
+proof fn same_groups_agree_below(first: [u32], second: [u32], end: Int) {
+  require first.size == second.size, 0 <= end <= first.size, is_in_order(first), is_in_order(second)
+  require every a in 0..first.size {
+    every b in 0..a { (first[a] == first[b]) == (second[a] == second[b]) }
+  }
+
+  claim every node in 0..end { first[node] == second[node] }
+
+  if end > 0 { same_groups_agree_below(first, second, end - 1) }
+}

@@ -74,6 +74,13 @@ pub fn Scoring.quality(self, edges: [Edge], partition: Partition) -> F64 {
   }
 }
 
+// The score that the caller knows.
+pub fn Scoring.score(self, edges: [Edge], partition: Partition) -> F64 {
+  proved require partition.labels.size == @masses.size and are_among(edges, @masses.size)
+
+  @score_of(@quality(edges, partition))
+}
+
 // Turns a quality into the score that the caller knows.
 pub fn Scoring.score_of(self, quality: F64) -> F64 {
   match @objective {

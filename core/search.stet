@@ -1,7 +1,9 @@
 // Runs passes, each from the answer of the one before, until they stop helping or the caller has
 // had enough.
 
-import ./connectivity { are_nested, connected_levels, connected_pieces, is_hierarchy }
+import ./connectivity {
+  are_nested, are_pieces_of, connected_levels, connected_pieces, is_hierarchy, pieces_are_unique,
+}
 import ./edge { Edge, are_among }
 import ./network { Network }
 import ./partition { Partition }
@@ -29,6 +31,14 @@ pub fn search(
   proved require are_among(edges, start.labels.size) and scoring.masses.size == start.labels.size
   claim result.scores.size > 0
   claim is_hierarchy(result.levels, edges, start.labels.size)
+  claim identical(result.scores[0], scoring.score(edges, connected_pieces(edges, start)))
+  claim identical(
+    result.scores[result.scores.size - 1],
+    scoring.score(edges, result.levels[result.levels.size - 1]),
+  )
+  claim if result.scores.size == 1 {
+    result.levels[result.levels.size - 1] == connected_pieces(edges, start)
+  }
 
   node_count = start.labels.size
   network = Network.of(edges, scoring)
@@ -37,9 +47,17 @@ pub fn search(
   var proposals: List<Partition> = [partition], has_converged = false
   while not has_converged and should_continue(scores) {
     invariant are_nested(proposals, node_count)
+    invariant are_pieces_of(partition.labels, proposals[proposals.size - 1].labels, edges)
+    invariant scores.size > 0
+      and identical(scores[scores.size - 1], scoring.score(edges, partition))
+    invariant identical(scores[0], scoring.score(edges, connected_pieces(edges, start)))
+    invariant scores.size > 1 or partition == connected_pieces(edges, start)
 
     proposals = run_pass(network, partition, edit rng)
     answer = proposals[proposals.size - 1]
+
+    // A pass's communities are nearly always connected. But where weights differ by many orders of
+    // magnitude, rounding can keep two groups together after the node between them has left.
     partition = connected_pieces(edges, answer)
 
     before = replace(edit quality, scoring.quality(edges, partition))
@@ -47,7 +65,14 @@ pub fn search(
     has_converged = not is_progress(before, quality, tolerance)
   }
 
-  Outcome { levels: connected_levels(node_count, edges, proposals), scores, has_converged }
+  levels = connected_levels(node_count, edges, proposals)
+  proof pieces_are_unique(
+    partition,
+    levels[levels.size - 1],
+    proposals[proposals.size - 1].labels,
+    edges,
+  )
+  Outcome { levels, scores, has_converged }
 }
 
 // Progress means a strictly higher quality, so the search can't go round in circles.
