@@ -5,7 +5,8 @@
   aggregation, repeated on ever coarser graphs until nothing more merges. A run can be stopped
   between passes, or before the first, but not in the middle of one.
 - **Which levels are reported?** Each pass builds its own hierarchy, and those of different passes
-  don't nest. So the levels are those of the last pass, and the coarsest is the answer.
+  don't nest. So the levels are those of the last pass that was kept, and the coarsest is the
+  answer.
 - **What if a starting community isn't connected?** It's split into its connected pieces, and not
   refused. That never lowers either score.
 
@@ -33,6 +34,8 @@
   the constant Potts model, the resolution counts as a weight here.
 - A partition that names an unknown node, or a node twice, is refused. An empty community is ignored.
 - `scores[0]` is the starting partition's score after it has been split into connected pieces.
+- If rounding would make a pass's score come out lower, that pass is dropped and the search ends. Its
+  entry in `scores` repeats the one before.
 - `has_converged` means that the last pass gained no more than the tolerance. Another pass might
   still gain something.
 - Local moving does at most the work of 100 full sweeps at each level, and leaves the rest to coarser

@@ -11,7 +11,7 @@ import ./core/connectivity { connected_pieces, is_hierarchy, lies_inside }
 import ./core/edge { Edge, all_nodes, are_among, max_nodes }
 import ./core/partition { Partition, same_groups_are_equal }
 import ./core/scoring { Scoring }
-import ./core/search { Outcome, search }
+import ./core/search { Outcome, never_fall, search }
 
 pub type GraphError = bad_weight(F64) | too_many_nodes
 
@@ -318,7 +318,7 @@ pub type Clustering<Node: Key + Copy + Owned> {
   // False if the search was stopped early, by `max_passes` or `should_continue`.
   pub readonly has_converged: Bool,
 }
-  claim @scores.size > 0
+  claim @scores.size > 0 and never_fall(@scores)
   claim @levels.size > 0 and every level in @levels { level.labels.size == @nodes.size }
   claim every at in 1..@levels.size { lies_inside(@levels[at - 1].labels, @levels[at].labels) }
 

@@ -1,6 +1,4 @@
-import ./core/samples { Sample, is_nested, sample }
-
-import random
+import ./core/samples { Sample, extreme_sample, is_nested, sample }
 
 test "nodes are numbered in the order that they first appear" {
   var graph = Graph<Text>.new()
@@ -111,24 +109,11 @@ test "the seed decides where a cycle is cut" {
 }
 
 test "weights and resolutions of wildly different sizes break no rule" (seed: Int) {
-  extremes = [5e-324, 1e-300, 1e-20, 1.0, 3.0, 1e20, 1e300, F64.max_value()]
-  var drawn = sample(seed), rng = random.stream(seed, 1)
-  for edit edge in drawn.edges { edge.weight = extremes[rng.below(extremes.size)] }
-  drawn.resolution = extremes[rng.below(extremes.size)]
-
+  drawn = extreme_sample(seed)
   found = graph_of(drawn).find_communities(options_of(drawn, seed, :when_done), start_of(drawn))
   expect drawn.is_connected(labels_at(found, found.level_count() - 1, drawn))
   expect found.has_converged and not found.scores.any(score => score.is_nan())
-
-  // The textbook score would overflow here, so rounding is judged by the largest term of a score.
-  largest = match drawn.objective {
-    :modularity => 1.0
-    :constant_potts => drawn.edges.map(edge => edge.weight).max() else 0.0
-  }
-
-  for pass in 1..found.scores.size {
-    expect found.scores[pass] >= found.scores[pass - 1] - 1e-11 * max(largest, drawn.resolution)
-  }
+  for pass in 1..found.scores.size { expect found.scores[pass] >= found.scores[pass - 1] }
 }
 
 test "failures say what was wrong" {

@@ -1,5 +1,5 @@
 import ./edge { Edge }
-import ./samples { is_nested, sample }
+import ./samples { extreme_sample, is_nested, sample }
 import ./scoring { Scoring }
 
 test "a pass never lowers the score, and its levels nest and shrink" (seed: Int) {
@@ -12,6 +12,22 @@ test "a pass never lowers the score, and its levels nest and shrink" (seed: Int)
   }
 
   expect drawn.score(levels[levels.size - 1].labels) >= drawn.score(drawn.labels) - drawn.rounding()
+}
+
+// The search drops a pass that lowers the score, so only a test of the pass itself would see one.
+test "a pass loses no more than rounding, with weights of wildly different sizes" (seed: Int) {
+  drawn = extreme_sample(seed)
+  scoring = drawn.scoring()
+  var rng = random.new(seed), partition = Partition.of(drawn.labels)
+
+  // The textbook score would overflow here. A quality's unit makes the heaviest weight about 1.
+  rounding = 1e-11 * if drawn.objective is :modularity { max(1.0, drawn.resolution) } else { 1.0 }
+  for _ in 0..3 {
+    before = scoring.quality(drawn.edges, partition)
+    levels = run_pass(drawn.network(), partition, edit rng)
+    partition = levels[levels.size - 1]
+    expect scoring.quality(drawn.edges, partition) >= before - rounding
+  }
 }
 
 test "after a pass, merging two communities wouldn't help" (seed: Int) {

@@ -38,6 +38,15 @@ pub fn sample(seed: Int) -> Sample {
   }
 }
 
+// The same graph, with weights and a resolution from the smallest float to the largest.
+pub fn extreme_sample(seed: Int) -> Sample {
+  extremes = [5e-324, 1e-300, 1e-20, 1.0, 3.0, 1e20, 1e300, F64.max_value()]
+  var drawn = sample(seed), rng = random.stream(seed, 1)
+  for edit edge in drawn.edges { edge.weight = extremes[rng.below(extremes.size)] }
+  drawn.resolution = extremes[rng.below(extremes.size)]
+  drawn
+}
+
 pub fn Sample.scoring(self) -> Scoring { Scoring.new(@node_count, @edges, @objective, @resolution) }
 
 pub fn Sample.network(self) -> Network { Network.of(@edges, @scoring()) }

@@ -40,39 +40,75 @@ pub fn search(
     result.levels[result.levels.size - 1] == connected_pieces(edges, start)
   }
 
-  node_count = start.labels.size
-  network = Network.of(edges, scoring)
-  var rng = random.new(seed), partition = connected_pieces(edges, start)
-  var quality = scoring.quality(edges, partition), scores: List<F64> = [scoring.score_of(quality)]
-  var proposals: List<Partition> = [partition], has_converged = false
-  while not has_converged and should_continue(scores) {
-    invariant are_nested(proposals, node_count)
-    invariant are_pieces_of(partition.labels, proposals[proposals.size - 1].labels, edges)
-    invariant scores.size > 0
-      and identical(scores[scores.size - 1], scoring.score(edges, partition))
-    invariant identical(scores[0], scoring.score(edges, connected_pieces(edges, start)))
-    invariant scores.size > 1 or partition == connected_pieces(edges, start)
+  claim never_fall(result.scores)
 
-    proposals = run_pass(network, partition, edit rng)
-    answer = proposals[proposals.size - 1]
-
-    // A pass's communities are nearly always connected. But where weights differ by many orders of
-    // magnitude, rounding can keep two groups together after the node between them has left.
-    partition = connected_pieces(edges, answer)
-
-    before = replace(edit quality, scoring.quality(edges, partition))
-    scores.push(scoring.score_of(quality))
-    has_converged = not is_progress(before, quality, tolerance)
+  // No pass's work is thrown away, unless the answer scores at least as much.
+  claim result.scores.size == run_pass.calls.size + 1
+  claim after run_pass returned proposed { Candidate.of(proposals: proposed) called }
+  claim every Candidate.of returned candidate {
+    not (candidate.score > result.scores[result.scores.size - 1])
   }
 
-  levels = connected_levels(node_count, edges, proposals)
+  network = Network.of(edges, scoring)
+  var rng = random.new(seed), best = Candidate.of(edges, scoring, [start])
+  var scores: List<F64> = [best.score], has_converged = false
+  while not has_converged and should_continue(scores) {
+    invariant best.is_sound(edges, scoring)
+    invariant identical(best.score, scoring.score(edges, best.partition))
+    invariant scores.size == run_pass.calls.size + 1
+    invariant every Candidate.of returned candidate { not (candidate.score > best.score) }
+    invariant scores.size > 0
+      and identical(scores[scores.size - 1], best.score)
+      and never_fall(scores)
+    invariant identical(scores[0], scoring.score(edges, connected_pieces(edges, start)))
+    invariant scores.size > 1 or best.partition == connected_pieces(edges, start)
+
+    before = best.quality
+    next = Candidate.of(edges, scoring, run_pass(network, best.partition, edit rng))
+
+    // Every move in a pass gains something, but rounding can still make the total come out lower.
+    if next.score >= best.score { best = next }
+    scores.push(best.score)
+    has_converged = not is_progress(before, best.quality, tolerance)
+  }
+
+  levels = connected_levels(start.labels.size, edges, best.proposals)
   proof pieces_are_unique(
-    partition,
+    best.partition,
     levels[levels.size - 1],
-    proposals[proposals.size - 1].labels,
+    best.proposals[best.proposals.size - 1].labels,
     edges,
   )
   Outcome { levels, scores, has_converged }
+}
+
+// The levels that a pass proposed, with the connected pieces of the last one and their score.
+type Candidate { proposals: List<Partition>, partition: Partition, quality: F64, score: F64 }
+
+spec fn Candidate.is_sound(self, edges: [Edge], scoring: Scoring) -> Bool {
+  are_nested(@proposals, scoring.masses.size)
+    and are_pieces_of(@partition.labels, @proposals[@proposals.size - 1].labels, edges)
+}
+
+fn Candidate.of(edges: [Edge], scoring: Scoring, take proposals: List<Partition>) -> Candidate {
+  proved require are_among(edges, scoring.masses.size)
+    and are_nested(proposals, scoring.masses.size)
+  claim result.is_sound(edges, scoring) and result.proposals == old proposals
+  claim result.partition == connected_pieces(edges, result.proposals[result.proposals.size - 1])
+  claim identical(result.score, scoring.score(edges, result.partition))
+
+  // A pass's communities are nearly always connected. But where weights differ by many orders of
+  // magnitude, rounding can keep two groups together after the node between them has left.
+  partition = connected_pieces(edges, proposals[proposals.size - 1])
+  quality = scoring.quality(edges, partition)
+  Candidate { proposals, partition, quality, score: scoring.score_of(quality) }
+}
+
+// Each score is at least the one before it, or just the same.
+pub spec fn never_fall(scores: [F64]) -> Bool {
+  every pass in 1..scores.size {
+    scores[pass] >= scores[pass - 1] or identical(scores[pass], scores[pass - 1])
+  }
 }
 
 // Progress means a strictly higher quality, so the search can't go round in circles.

@@ -16,3 +16,16 @@ test "a pass can leave a community in pieces, and the next begins from those pie
   outcome = search(edges, scoring, Partition.singletons(6), 0, 0.0, scores => scores.size <= 2)
   expect outcome.levels == connected_levels(6, edges, second)
 }
+
+test "a pass that rounding leaves with a lower score is dropped" {
+  edges = edges_of([(2, 2, 1e20), (2, 0, 1e14), (1, 1, 1.0), (1, 2, 1.0)])
+  scoring = Scoring.new(3, edges, :modularity, 0.3)
+  start = Partition.of([0, 1, 0])
+  var rng = random.new(0)
+  proposals = run_pass(Network.of(edges, scoring), start, edit rng)
+  score = scoring.score(edges, start)
+  expect score - 1e-15 < scoring.score(edges, proposals[proposals.size - 1]) < score
+
+  outcome = search(edges, scoring, start, 0, 0.0, _ => true)
+  expect outcome.levels == [start] and outcome.scores == [score, score] and outcome.has_converged
+}
