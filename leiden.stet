@@ -5,7 +5,7 @@ pub module
 
 part proofs/leiden
 
-must only panic explicitly
+must not panic
 
 import ./core/connectivity { connected_pieces, is_hierarchy, lies_inside }
 import ./core/edge { Edge, all_nodes, are_among, max_nodes }
@@ -153,6 +153,8 @@ pub fn Graph.find_communities(
   options: Options = Options {},
   start: [List<Node>] = [],
 ) -> Clustering<Node> fails InputError uses nothing {
+  claim terminates
+  claim never panics
   claim if succeeds {
     identical(result.nodes, @nodes) and is_hierarchy(result.levels, @edges, @nodes.size)
   }

@@ -19,6 +19,7 @@ spec fn Pass.original_count(self) -> Int { (@levels.last() else @communities).la
 // Returns the levels that the pass built, from the finest to its answer. There's at least one.
 pub fn run_pass(network: Network, start: Partition, edit rng: Rng) -> List<Partition> {
   proved require start.labels.size == network.node_count()
+  claim terminates
   claim are_nested(result, network.node_count())
 
   var pass = Pass { communities: start }

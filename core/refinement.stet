@@ -149,16 +149,25 @@ fn Refinement.visit(
 
 // Picks a part at random, strongly favoring those that gain most.
 fn choose(choices: [Choice], mean_weight: F64, edit odds: List<F64>, edit rng: Rng) -> u32 {
+  proved require not choices.is_empty()
   claim any choice in choices { choice.part == result }
 
-  var best_gain = 0.0
-  for choice in choices { best_gain = max(best_gain, choice.gain) }
+  var best = choices[0]
+  for choice in choices {
+    if choice.gain > best.gain { best = choice }
+  }
 
   // Dividing twice avoids a product that could round to 0.
   odds.clear()
   for choice in choices {
-    odds.push(((choice.gain - best_gain) / mean_weight / randomness).exp())
+    odds.push(((choice.gain - best.gain) / mean_weight / randomness).exp())
   }
 
-  choices[rng.weighted(odds) else panic("the best choice has odds of 1")].part
+  var point = rng.float() * odds.sum()
+  for at, choice in choices {
+    if point < odds[at] { return choice.part }
+    point -= odds[at]
+  }
+
+  best.part  // Rounding can carry the point just past the end.
 }

@@ -29,6 +29,8 @@ pub fn search(
   should_continue: fn([F64]) -> Bool,
 ) -> Outcome {
   proved require are_among(edges, start.labels.size) and scoring.masses.size == start.labels.size
+  proved require tolerance >= 0.0
+  claim terminates
   claim result.scores.size > 0
   claim is_hierarchy(result.levels, edges, start.labels.size)
   claim identical(result.scores[0], scoring.score(edges, connected_pieces(edges, start)))
@@ -62,6 +64,7 @@ pub fn search(
       and never_fall(scores)
     invariant identical(scores[0], scoring.score(edges, connected_pieces(edges, start)))
     invariant scores.size > 1 or best.partition == connected_pieces(edges, start)
+    decreases if has_converged { 0 } else { 1 + floats_above(best.quality) }
 
     before = best.quality
     next = Candidate.of(edges, scoring, run_pass(network, best.partition, edit rng))
@@ -113,5 +116,16 @@ pub spec fn never_fall(scores: [F64]) -> Bool {
 
 // Progress means a strictly higher quality, so the search can't go round in circles.
 fn is_progress(before: F64, after: F64, tolerance: F64) -> Bool {
+  proved require tolerance >= 0.0
+  claim if result { floats_above(after) < floats_above(before) }
+
   after - before > tolerance * after.abs()
+}
+
+// A whole number that gets smaller whenever a float gets larger.
+spec fn floats_above(value: F64) -> Int {
+  claim result >= 0
+
+  magnitude = Int(value.abs().bits())
+  (1 << 64) - if value >= 0.0 { magnitude } else { -magnitude }
 }
