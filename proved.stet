@@ -3,7 +3,7 @@
 
 import ./core/connectivity { are_connected, cuts_no_inner_edge, parts_no_community }
 import ./core/edge { Edge, are_among }
-import ./leiden { Clustering, Graph, Options }
+import ./leiden { Clustering, Graph, Options, Progress }
 
 // Two nodes that share a community at one level share one at the next.
 pub proof fn levels_nest(found: Clustering<Text>, level: Int, a: Text, b: Text) {
@@ -42,4 +42,33 @@ fn cluster<Node: Key + Copy + Owned>(a: Node, b: Node, options: Options) -> List
   graph.add_node(a)
   graph.add_edge(a, b)
   graph.find_communities(options).communities()
+}
+
+// Stands for any caller's callback, since the prover allows a port to give any answers at all.
+pub port Caller {
+  should_continue(progress: Progress) -> Bool
+}
+
+// The claims of `find_communities_while` are proved for the callbacks that it's given, so this
+// gives it one that may stop the search at any point.
+pub fn search_and_ask(
+  numbers: Graph<Int>,
+  names: Graph<Text>,
+  options: Options,
+  number_start: [List<Int>],
+  name_start: [List<Text>],
+) {
+  claim terminates
+  claim never panics
+
+  _ = numbers.find_communities_while(
+    options,
+    number_start,
+    progress => Caller.should_continue(progress),
+  )
+  _ = names.find_communities_while(
+    options,
+    name_start,
+    progress => Caller.should_continue(progress),
+  )
 }
