@@ -5,10 +5,12 @@ pub module
 
 part proofs/leiden
 
-must not panic
+// An importer's release checks this again for its own node type, but can't use claims on the guards
+// in generic code. So a guard that needs a claim has to be in core/, behind a `proved require`.
+must only panic explicitly
 
-import ./core/connectivity { connected_pieces, is_hierarchy, lies_inside }
-import ./core/edge { Edge, all_nodes, are_among, max_nodes }
+import ./core/connectivity { Levels, connected_pieces, is_hierarchy, lies_inside }
+import ./core/edge { Edge, all_nodes, are_among, max_nodes, node_number }
 import ./core/partition { Partition, same_groups_are_equal }
 import ./core/scoring { Scoring }
 import ./core/search { Outcome, never_fall, search }
@@ -133,9 +135,9 @@ spec fn size_with<Node: Key + Copy + Owned>(nodes: Set<Node>, a: Node, b: Node) 
 fn number_or_add<Node: Key + Copy + Owned>(edit nodes: Set<Node>, node: Node) -> u32 {
   proved require nodes.size <= max_nodes and (nodes.size < max_nodes or nodes.has(node))
 
-  if nodes.position(node) is some(number) { return u32(number) }
+  if nodes.position(node) is some(number) { return node_number(number) }
   nodes.add(node)
-  u32(nodes.size - 1)
+  node_number(nodes.size - 1)
 }
 
 // Edges refer to nodes by number, so adding a node mustn't renumber another.
@@ -255,7 +257,7 @@ fn Graph.partition_of(self, communities: [List<Node>]) -> Partition fails InputE
       if is_listed[number] { fail :repeated_node(Place { community, position }) }
       is_listed[number] = true
       spec places[number] = Place { community, position }
-      if position == 0 { label = u32(number) }
+      if position == 0 { label = node_number(number) }
       labels[number] = label
     }
   }
@@ -314,14 +316,14 @@ fn is_finite_and_not_negative(value: F64) -> Bool { value >= 0.0 and value.is_fi
 // The communities that were found. They're numbered from 0, in the order of their first nodes.
 pub type Clustering<Node: Key + Copy + Owned> {
   nodes: Set<Node>,
-  levels: List<Partition>,
+  levels: Levels,
   // The score before the first pass, and after each one.
   pub readonly scores: List<F64>,
   // False if the search was stopped early, by `max_passes` or `should_continue`.
   pub readonly has_converged: Bool,
-}
-  claim @scores.size > 0 and never_fall(@scores)
-  claim @levels.size > 0 and every level in @levels { level.labels.size == @nodes.size }
+} where scores.size > 0
+  claim never_fall(@scores)
+  claim every level in @levels { level.labels.size == @nodes.size }
   claim every at in 1..@levels.size { lies_inside(@levels[at - 1].labels, @levels[at].labels) }
 
 spec fn Clustering.answer(self) -> Partition { @levels[@levels.size - 1] }
@@ -359,8 +361,9 @@ pub fn Clustering.communities_at(self, level: Int) -> List<List<Node>> {
 
   partition = @levels[level]
   var communities = List.filled(partition.count, List<Node>())
-  for number, label in partition.labels {
-    invariant communities.size == partition.count and lists_known_nodes_once(communities, @nodes)
+  for number in 0..@nodes.size {
+    invariant communities.size == partition.count
+    invariant lists_known_nodes_once(communities, @nodes)
     invariant every community, members in communities {
       every node in members {
         @nodes.position(node) is some(n) and n < number and partition.labels[n] == community
@@ -371,6 +374,7 @@ pub fn Clustering.communities_at(self, level: Int) -> List<List<Node>> {
       communities[partition.labels[done]].has(@nodes.key_at(done))
     }
 
+    label = partition.label_of(number)
     communities[label].push(@nodes.key_at(number))
   }
 
@@ -382,5 +386,5 @@ pub fn Clustering.community_at(self, level: Int, node: Node) -> Int? {
   claim (result is not none) == @nodes.has(node)
   claim if @nodes.position(node) is some(number) { result == Int(@levels[level].labels[number]) }
 
-  Int(@levels[level].labels[try @nodes.position(node)])
+  Int(@levels[level].label_of(try @nodes.position(node)))
 }

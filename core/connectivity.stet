@@ -7,6 +7,9 @@ import ./partition { Partition, same_groups_are_equal }
 
 import graph { UnionFind }
 
+// From the finest to the coarsest.
+pub type Levels = List<Partition> where it.size > 0
+
 // However you divide the nodes into two sides, you can't part a community without cutting one of
 // its own edges.
 pub spec fn are_connected(edges: [Edge], labels: [u32]) -> Bool {
@@ -79,11 +82,7 @@ pub fn connected_pieces(edges: [Edge], proposal: Partition) -> Partition {
 
 // Splits every level into its connected pieces, and leaves out any that then repeats the one
 // before.
-pub fn connected_levels(
-  node_count: Size,
-  edges: [Edge],
-  proposals: [Partition],
-) -> List<Partition> {
+pub fn connected_levels(node_count: Size, edges: [Edge], proposals: [Partition]) -> Levels {
   proved require are_among(edges, node_count) and are_nested(proposals, node_count)
   claim is_hierarchy(result, edges, node_count)
   claim keeps_proposals(result, proposals, edges)
@@ -140,17 +139,37 @@ proof fn pieces_lie_inside(first: List<u32>, second: List<u32>, proposal: [u32],
   require are_pieces_of(first, proposal, edges), are_pieces_of(second, proposal, edges)
   claim lies_inside(first, second)
 
-  // Put one of the second's communities on one side. That cuts none of the first's inner edges.
-  prove every node in 0..first.size {
-    every other in 0..first.size {
-      if first[node] == first[other] { second[node] == second[other] }
+  prove every a in 0..first.size {
+    every b in 0..first.size {
+      if first[a] == first[b] { second[a] == second[b] }
     }
   } by {
-    side = second.map(label => label == second[node])
-    prove cuts_no_inner_edge(side, edges, first)
-    prove parts_no_community(side, first)
-    prove side[node]
+    stay_together(first, second, edges, a, b)
   }
+}
+
+// If a partition cuts none of a connected community's edges, it doesn't part that community.
+proof fn stay_together(connected: List<u32>, other: List<u32>, edges: [Edge], a: Int, b: Int) {
+  require are_connected(edges, connected), other.size == connected.size
+  require every edge in edges {
+    if connected[edge.a] == connected[edge.b] { other[edge.a] == other[edge.b] }
+  }
+
+  require 0 <= a < connected.size, 0 <= b < connected.size, connected[a] == connected[b]
+  claim other[a] == other[b]
+
+  // Put the other community that `a` is in on one side.
+  side = other.map(label => label == other[a])
+
+  // An importer's release searches for this proof afresh, and has missed it without these steps.
+  prove side.size == other.size
+    and every node in 0..other.size { side[node] == (other[node] == other[a]) }
+
+  // No inner edge is cut.
+  prove cuts_no_inner_edge(side, edges, connected)
+
+  // So `b` is on the same side.
+  prove parts_no_community(side, connected) and side[a] == side[b]
 }
 
 // The same as `are_connected`, for the sets of a union-find.

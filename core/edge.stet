@@ -3,8 +3,14 @@
 // Nodes are numbered in 32 bits, which keeps the search's tables small.
 pub const max_nodes = 0xffff_ffff
 
+pub fn node_number(position: Int) -> u32 {
+  proved require 0 <= position < max_nodes
+
+  u32(position)
+}
+
 pub fn all_nodes(node_count: Size) -> List<u32> {
-  require node_count <= max_nodes
+  proved require node_count <= max_nodes
   claim result.size == node_count and every at, node in result { node == at }
 
   List.filled_by(node_count, node => u32(node))

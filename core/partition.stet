@@ -67,6 +67,16 @@ pub fn Partition.singletons(node_count: Size) -> Partition {
   Partition.of(all_nodes(node_count))
 }
 
+pub fn Partition.label_of(self, node: Int) -> u32 {
+  proved require 0 <= node < @labels.size
+  claim result < @count
+
+  // This test lets the claim above rule out a guard in generic code, which the type's claim can't.
+  label = @labels[node]
+  if label >= @count { never }
+  label
+}
+
 // Merges the communities that `groups` puts together. Each takes its group's number.
 pub fn Partition.merged_by(self, groups: Partition) -> Partition {
   proved require groups.labels.size == @count

@@ -2,7 +2,8 @@
 // had enough.
 
 import ./connectivity {
-  are_nested, are_pieces_of, connected_levels, connected_pieces, is_hierarchy, pieces_are_unique,
+  Levels, are_nested, are_pieces_of, connected_levels, connected_pieces, is_hierarchy,
+  pieces_are_unique,
 }
 import ./edge { Edge, are_among }
 import ./network { Network }
@@ -13,7 +14,7 @@ import ./scoring { Scoring }
 import random
 
 pub data Outcome {
-  levels: List<Partition>,
+  levels: Levels,
   // The score before the first pass, and after each one.
   scores: List<F64>,
   has_converged: Bool,
