@@ -6,6 +6,8 @@ import ./partition { Partition, are_rows }
 import ./scoring { Scoring }
 import ./tally { Tally }
 
+import cost
+
 pub type Network {
   // A node's links are at `starts[node]..starts[node + 1]` in `targets` and `weights`.
   starts: List<Int>,
@@ -108,6 +110,7 @@ pub fn Network.link_weights(self, node: u32) -> [F64] {
 // otherwise spend most of its time waiting for memory. Each stage needs what an earlier one loaded.
 pub inline fn Network.prefetch(self, nodes: [u32], at: Int, labels: [u32]) {
   proved require 0 <= at < nodes.size and every node in nodes { node < @node_count() }
+  claim cost.steps() <= 40
 
   if nodes.get(at + 12) is some(node) {
     @starts.prefetch(node)
