@@ -1,5 +1,7 @@
 import ./edge { all_nodes, max_nodes }
 
+import cost
+
 // Says which community each node is in. Communities are numbered from 0 in the order of their
 // first nodes, so two partitions are equal exactly when they group the nodes in the same way.
 pub type Partition { pub readonly labels: List<u32>, pub readonly count: Size }
@@ -103,6 +105,8 @@ pub type Members { starts: List<Int>, pub readonly nodes: List<u32> }
 
 pub fn Partition.members(self) -> Members {
   claim result.community_count() == @count and result.nodes.size == @labels.size
+  claim every c in 0..@count { result.of(c) == nodes_labeled(c, @labels) }
+  claim cost.steps() <= 10 * (1 + @labels.size)
 
   var starts = List.filled(@count + 1, 0)
   for node, label in @labels {
@@ -126,6 +130,23 @@ pub fn Partition.members(self) -> Members {
       next[c] == starts[c] + @labels[..node].count(each => each == c)
     }
 
+    invariant every c in 0..@count {
+      nodes[starts[c]..next[c]] == nodes_labeled(c, @labels[..node])
+    }
+
+    prove every c in 0..@count {
+      @labels[..node].count(each => each == c) <= @labels.count(each => each == c)
+    }
+
+    prove every c in 0..@count { starts[c] <= next[c] <= starts[c + 1] }
+    prove every c in 0..@count {
+      if c < label {
+        starts[c + 1] <= starts[label]
+      } else if c > label {
+        starts[Int(label) + 1] <= starts[c]
+      }
+    }
+
     prove @labels[..node].count(each => each == label) < @labels.count(each => each == label)
     prove starts[Int(label) + 1] == starts[label] + @labels.count(each => each == label)
     nodes[next[label]] = u32(node)
@@ -133,6 +154,14 @@ pub fn Partition.members(self) -> Members {
   }
 
   Members { starts, nodes }
+}
+
+pub spec fn nodes_labeled(community: Int, labels: [u32]) -> [u32] {
+  claim result.size == labels.count(label => label == community)
+
+  last = labels.last() else return []
+  before = nodes_labeled(community, labels[..labels.size - 1])
+  if last == community { before + [u32.wrap(labels.size - 1)] } else { before }
 }
 
 pub spec fn Members.community_count(self) -> Int { @starts.size - 1 }
