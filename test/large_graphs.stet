@@ -2,13 +2,25 @@
 // An argument sets the number of nodes.
 
 import leiden { Clustering, Graph, Options }
-import ./support/shapes { Shape, edges_of, group_size }
+import ../core/edge { Edge }
+import ../core/network { Network }
+import ../core/partition { Partition }
+import ../core/pass { run_pass }
+import ../core/scoring { Scoring }
+import ./support/shapes { Shape, as_lists, edges_of, group_size, rough_labels, with_varied_weights }
+import ./support/textbook { rounding, textbook_score }
 
 import graph { UnionFind }
+import random
 
 // A pass takes well under a microsecond for each node and edge. This leaves room for a slow, busy
 // machine, but not for a sweep that takes quadratic time.
 const pass_limit_per_item = 20us
+
+const weighted_options = [
+  Options { objective: :modularity, resolution: 1.7, seed: 4, max_passes: 2 },
+  Options { objective: :constant_potts, resolution: 0.1, seed: 5, max_passes: 2 },
+]
 
 data Broken { rule: Text }
 
@@ -35,6 +47,58 @@ fn check_levels(found: Clustering<Int>, edges: [(Int, Int)], node_count: Int) {
   }
 }
 
+fn check_score(
+  found: Clustering<Int>,
+  edges: [(Int, Int, F64)],
+  node_count: Int,
+  options: Options,
+) {
+  var labels = List.filled(node_count, -1)
+  for community, nodes in found.communities() {
+    for node in nodes { labels[node] = community }
+  }
+
+  if not found.score().is_near(textbook_score(edges, labels, options), rounding(edges, options)) {
+    fail Broken { rule: "the score is that of the communities" }
+  }
+}
+
+// The search drops a pass that lowers the score, so this runs the passes itself.
+fn check_passes(edges: [(Int, Int, F64)], start: [Int], options: Options) {
+  numbered = edges.map(((a, b, weight)) => Edge { a: u32(a), b: u32(b), weight })
+  network =
+    Network.of(numbered, Scoring.new(start.size, numbered, options.objective, options.resolution))
+  var rng = random.new(options.seed), partition = Partition.of(start.map(label => u32(label)))
+  var before = textbook_score(edges, start, options)
+  for _ in 0..4 {
+    levels = run_pass(network, partition, edit rng)
+    partition = levels[levels.size - 1]
+    after = textbook_score(edges, partition.labels.map(label => Int(label)), options)
+    if after < before - rounding(edges, options) {
+      fail Broken { rule: "no pass lowers the score" }
+    }
+
+    before = after
+  }
+}
+
+fn try_weights_and_start(ends: [(Int, Int)], node_count: Int, options: Options) {
+  edges = with_varied_weights(ends)
+  var network = Graph<Int>.new()
+  for (a, b, weight) in edges { network.add_edge(a, b, weight) }
+
+  start = rough_labels(node_count)
+  found = network.find_communities(options, as_lists(start))
+  check_levels(found, ends, node_count)
+  check_score(found, edges, node_count, options)
+  if found.scores[0] < textbook_score(edges, start, options) - rounding(edges, options) {
+    fail Broken { rule: "splitting the start doesn't lower its score" }
+  }
+
+  if found.score() <= found.scores[0] { fail Broken { rule: "a poor start is improved" } }
+  check_passes(edges, start, options)
+}
+
 fn try_shape(shape: Shape, node_count: Int) {
   edges = edges_of(shape, node_count)
   var network = Graph<Int>.new()
@@ -50,8 +114,9 @@ fn try_shape(shape: Shape, node_count: Int) {
   )
 
   check_levels(found, edges, node_count)
+  check_score(found, edges.map(((a, b)) => (a, b, 1.0)), node_count, Options {})
   for pass in 1..=pass_count {
-    if found.scores[pass] < found.scores[pass - 1] - 1e-9 {
+    if found.scores[pass] < found.scores[pass - 1] {
       fail Broken { rule: "no pass lowers the score" }
     }
   }
@@ -61,6 +126,7 @@ fn try_shape(shape: Shape, node_count: Int) {
   }
 
   if shape is :planted { check_groups_are_found(network, node_count) }
+  for options in weighted_options { try_weights_and_start(edges, node_count, options) }
 }
 
 // Modularity merges small groups in a large graph, but the constant Potts model should find them.

@@ -37,3 +37,21 @@ pub fn edges_of(shape: Shape, node_count: Int) -> List<(Int, Int)> {
   rng.shuffle(edit edges)
   edges
 }
+
+// The same edges, with weights that span about six orders of magnitude.
+pub fn with_varied_weights(ends: [(Int, Int)]) -> List<(Int, Int, F64)> {
+  var rng = random.new(3)
+  ends.map(((a, b)) => (a, b, (2.0 * rng.normal()).exp()))
+}
+
+// A poor start: most nodes are in runs that straddle the planted groups, and every seventh is in
+// one community that's in many pieces.
+pub fn rough_labels(node_count: Int) -> List<Int> {
+  List.filled_by(node_count, node => if node % 7 == 0 { 0 } else { node / 130 })
+}
+
+pub fn as_lists(labels: [Int]) -> List<List<Int>> {
+  var lists = List.filled(labels.size, List<Int>())
+  for node, label in labels { lists[label].push(node) }
+  lists
+}
