@@ -14,7 +14,7 @@ import graph { UnionFind }
 import random
 
 // A pass takes well under a microsecond for each node and edge. This leaves room for a slow, busy
-// machine, but not for a sweep that takes quadratic time.
+// machine, but not for a sweep that takes quadratic time. linear_time.stet has a tighter check.
 const pass_limit_per_item = 20us
 
 const weighted_options = [
