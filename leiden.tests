@@ -1,5 +1,7 @@
 import ./core/samples { Sample, extreme_sample, is_nested, sample }
 
+import random
+
 test "nodes are numbered in the order that they first appear" {
   var graph = Graph<Text>.new()
   graph.add_node("cy")
@@ -96,6 +98,17 @@ test "the same input and seed give the same answer" (seed: Int) {
   first = graph_of(drawn).find_communities(options, start_of(drawn))
   second = graph_of(drawn).find_communities(options, start_of(drawn))
   expect first.levels == second.levels and first.scores == second.scores
+}
+
+test "a limit on passes stops the same search after just that many" {
+  var graph = Graph<Int>.new(), rng = random.new(1)
+  for _ in 0..1200 { graph.add_edge(rng.below(400), rng.below(400)) }
+  whole = graph.find_communities(Options { tolerance: 0.0 })
+  expect whole.scores.size > 6
+
+  limit = each(0..5)
+  found = graph.find_communities(Options { tolerance: 0.0, max_passes: limit })
+  expect found.scores == whole.scores[..limit + 1] and not found.has_converged
 }
 
 test "the seed decides where a cycle is cut" {

@@ -60,6 +60,16 @@ test "the resolution runs from one community to one for each node" {
   expect graph.find_communities(Options { objective, resolution }).communities().size == 34
 }
 
+test "a resolution of any size is used as it was given" {
+  resolution = each(1e-300, 1e-7, 1e7, 1e300)
+  var graph = Graph<Int>.new()
+  graph.add_edge(0, 1, 3.0 * resolution)
+  expect graph.score([], Options { resolution }) == -resolution / 2.0
+
+  found = graph.find_communities(Options { objective: :constant_potts, resolution })
+  expect found.score() == 3.0 * resolution - resolution
+}
+
 test "modularity merges the cliques of a long ring, and the constant Potts model doesn't" {
   graph = ring_of_cliques(40)
   expect graph.find_communities().communities().size < 40
