@@ -2,7 +2,7 @@
 // An argument sets the number of nodes.
 
 import leiden { Clustering, Graph, Options }
-import ../core/edge { Edge }
+import ../core/edge { Edge, max_nodes }
 import ../core/network { Network }
 import ../core/partition { Partition }
 import ../core/pass { run_pass }
@@ -65,6 +65,9 @@ fn check_score(
 
 // The search drops a pass that lowers the score, so this runs the passes itself.
 fn check_passes(edges: [(Int, Int, F64)], start: [Int], options: Options) {
+  require start.size <= max_nodes, start.all(label => 0 <= label < start.size)
+  require edges.all(edge => 0 <= edge.0 < start.size and 0 <= edge.1 < start.size)
+
   numbered = edges.map(((a, b, weight)) => Edge { a: u32(a), b: u32(b), weight })
   network =
     Network.of(numbered, Scoring.new(start.size, numbered, options.objective, options.resolution))
