@@ -246,6 +246,7 @@ fn Graph.partition_of(self, communities: [List<Node>]) -> Partition fails InputE
   var is_listed = List.filled(@nodes.size, false)
   spec var places = List.filled(@nodes.size, Place { community: 0, position: 0 })
   for community, members in communities {
+    // The earlier communities have been read in full.
     invariant is_read_up_to(community, 0, communities, @nodes, labels, is_listed, places)
 
     var label: u32 = 0

@@ -35,7 +35,11 @@ pub fn Partition.of(labels: [u32]) -> Partition {
   var numbers = List<u32?>.filled(labels.size, none), renumbered = List<u32>(), count = 0
   for at, label in labels {
     invariant renumbered.size == at and count <= at
+
+    // A new label is one more than the last, and every lower one has been given out.
     invariant is_in_order(renumbered)
+
+    // So no community is empty.
     invariant every community in 0..count {
       any earlier in 0..at { renumbered[earlier] == community }
     }

@@ -25,7 +25,10 @@ pub fn run_pass(network: Network, start: Partition, edit rng: Rng) -> List<Parti
   var pass = Pass { communities: start }
   var next = pass.coarsen(network, edit rng)
   while next is some(coarser) {
+    // The communities divide the newest network.
     invariant if next is some(n) { pass.communities.labels.size == n.node_count() }
+
+    // The levels still divide the first one.
     invariant pass.original_count() == network.node_count()
     decreases if next is some(n) { n.node_count() + 1 } else { 0 }
 

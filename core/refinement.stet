@@ -68,6 +68,8 @@ pub fn refine(network: Network, communities: Partition, edit rng: Rng) -> Partit
     order.clear()
     order.extend(members.of(community))
     rng.shuffle(edit order)
+
+    // Shuffling doesn't change the work.
     prove order.sum(each => network.work_at(each))
       == members.of(community).sum(each => network.work_at(each))
     prove order.size <= order.sum(each => network.work_at(each))

@@ -49,7 +49,6 @@ pub proof fn reported_score_is_the_answers(
   }
 
   if graph.find_communities(options, start) returns found and found.communities() returns lists {
-    prove is_grouped_as(found.answer().labels, lists, graph.nodes)
     if graph.partition_of(lists) returns read_back {
       same_groups_are_equal(read_back, found.answer())
     }
