@@ -41,7 +41,9 @@ fn cluster<Node: Key + Copy + Owned>(a: Node, b: Node, options: Options) -> List
   var graph = Graph<Node>.new()
   graph.add_node(a)
   graph.add_edge(a, b)
-  graph.find_communities(options).communities()
+  found = graph.find_communities(options)
+  _ = (found.community_of(a), graph.score(found.communities(), options))
+  found.communities()
 }
 
 // Stands for any caller's callback, since the prover allows a port to give any answers at all.

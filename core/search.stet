@@ -3,7 +3,7 @@
 
 import ./connectivity {
   Levels, are_nested, are_pieces_of, connected_levels, connected_pieces, is_hierarchy,
-  pieces_are_unique,
+  keeps_proposals, pieces_are_unique,
 }
 import ./edge { Edge, are_among }
 import ./network { Network }
@@ -52,12 +52,19 @@ pub fn search(
     not (candidate.score > result.scores[result.scores.size - 1])
   }
 
+  // The levels are all those of the pass that was kept, or the start's if none was.
+  claim any Candidate.of returned kept {
+    keeps_proposals(result.levels, kept.proposals, edges)
+      and identical(kept.score, result.scores[result.scores.size - 1])
+  }
+
   network = Network.of(edges, scoring)
   var rng = random.new(seed), best = Candidate.of(edges, scoring, [start])
   var scores: List<F64> = [best.score], has_converged = false
   while not has_converged and should_continue(scores) {
     invariant best.is_sound(edges, scoring)
     invariant identical(best.score, scoring.score(edges, best.partition))
+    invariant any Candidate.of returned kept { identical(kept, best) }
     invariant scores.size == run_pass.calls.size + 1
     invariant every Candidate.of returned candidate { not (candidate.score > best.score) }
     invariant scores.size > 0
