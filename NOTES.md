@@ -38,7 +38,7 @@
   entry in `scores` repeats the one before.
 - `has_converged` means that the last pass gained no more than the tolerance. Another pass might
   still gain something.
-- Local moving does at most the work of 100 full sweeps at each level, and leaves the rest to coarser
-  levels and later passes.
+- Local moving stops once it has done the work of 100 full sweeps at a level, and leaves the rest to
+  coarser levels and later passes.
 - Asking for a level that doesn't exist is the caller's mistake, and panics.
-- A graph holds at most 2^32 − 1 nodes.
+- A graph holds at most 2^32 − 1 nodes. A full one still takes edges between the nodes that it has.

@@ -75,22 +75,49 @@ take 69 passes and 100 seconds, so raise `tolerance` or set `max_passes` if that
 your own machine, run `stet build test/large_graphs.stet -o tmp/large && tmp/large 1000000`.
 
 ## What's proved
-These hold for every search that returns, however many passes it ran:
+Of every search, however many passes it ran and wherever your callback stopped it:
 - Every community, at every level, is connected through its own edges.
-- Each community lies wholly inside one at the next level.
+- Each community lies wholly inside one at the next level, and no level repeats the one before.
 - Each node is in exactly one community at each level, and the lists agree with the lookups.
+- `score()` is the score of the communities that you get, to the last bit.
+- The search begins from your `start`, split just as far as it must be to be connected. `scores[0]`
+  is the score of those pieces, and with no passes they're the answer.
+- The scores never fall. This holds because it's checked on every pass: one that scores lower, as
+  rounding can make it, is dropped.
+- No pass that ran scored more than the answer. The levels are those of the pass that was kept, each
+  split just as far as it must be.
+- It's refused just when the resolution or the tolerance is bad, or `start` has an unknown or a
+  repeated node.
+- It ends and doesn't panic, if the same is true of your callback and memory doesn't run out.
 
-Also, `add_edge` records just the edge that it was given, or fails and changes nothing, and a search
-with no `start` is refused only for a bad resolution or tolerance. The proofs are checked for nodes
-that are Int or Text, and for the callback that `find_communities` passes. They rely on the claims of
-Stet's own union-find and Set. The compiler checks that `find_communities` reads no clock, outside
-randomness or other port.
+Also:
+- Local moving, refinement and aggregation each take at most a fixed number of steps for each node
+  and edge of the level that they work on. That's in Stet's model of steps, and isn't a time.
+- `add_edge` records just the edge that it was given, or fails and changes nothing. It fails just
+  when the weight is bad or the new ends would exceed the limit on nodes.
+- No index, sum or conversion in the package can fail, unless you ask for a level that doesn't exist.
+- The compiler checks that `find_communities` reads no clock, outside randomness or other port.
+
+The proofs are checked for nodes that are Int or Text. That `Graph.score` of the returned lists gives
+`score()` again is checked for Text alone. They rely on the claims of Stet's own union-find, Set and
+random numbers. In them, a score is whatever core/scoring.stet computes.
+
+Your own `stet release` checks the package's guards again, for your node type. The first one takes
+some tens of seconds longer for that.
 
 ## What's only tested
-- No pass lowers the score, apart from rounding, and scores match their textbook definitions. This
-  is tested on generated graphs, and with weights from the smallest float to the largest.
-- The search returns, without a panic, and begins from your `start`.
-- The same input and seed give the same answer.
-- The communities are good ones. The tests expect the karate club's best partition, the cliques of a
-  ring, and groups that were planted among 100,000 nodes.
-- A pass takes roughly linear time, on six shapes of graph with 100,000 nodes each.
+- Scores match their textbook definitions, and neither a pass nor splitting the start lowers the
+  textbook score, apart from rounding. This is tested on generated graphs of up to 24 nodes, and on
+  six shapes of 100,000 nodes with varied weights and a poor start. With weights from the smallest
+  float to the largest, passes are judged by the package's own score.
+- The communities are good ones. The proofs would allow passes that changed nothing. The tests expect
+  the karate club's best partition, the cliques of a ring, and groups that were planted among 100,000
+  nodes.
+- The search stops when `tolerance`, `max_passes` or your callback says to, and no sooner.
+- The same input and seed give the same answer. Six answers are recorded, down to the bits of their
+  scores, and both plain and optimized builds have to repeat them.
+- A whole pass takes roughly linear time. The proofs don't limit how many levels it has, or the work
+  outside the three phases. It's timed on six shapes, at three sizes up to 130,000 nodes, with three
+  sets of options.
+- A program can add the package and be released, with a record for its nodes and its own callback.
+  slow/importer_types.sh tries five more types.
