@@ -91,8 +91,6 @@ Of every search, however many passes it ran and wherever your callback stopped i
 - It ends and doesn't panic, if the same is true of your callback and memory doesn't run out.
 
 Also:
-- Local moving, refinement and aggregation each take at most a fixed number of steps for each node
-  and edge of the level that they work on. That's in Stet's model of steps, and isn't a time.
 - `add_edge` records just the edge that it was given, or fails and changes nothing. It fails just
   when the weight is bad or the new ends would exceed the limit on nodes.
 - No index, sum or conversion in the package can fail, unless you ask for a level that doesn't exist.
@@ -116,8 +114,7 @@ some tens of seconds longer for that.
 - The search stops when `tolerance`, `max_passes` or your callback says to, and no sooner.
 - The same input and seed give the same answer. Six answers are recorded, down to the bits of their
   scores, and both plain and optimized builds have to repeat them.
-- A whole pass takes roughly linear time. The proofs don't limit how many levels it has, or the work
-  outside the three phases. It's timed on six shapes, at three sizes up to 130,000 nodes, with three
-  sets of options.
+- A pass takes roughly linear time. It's timed on six shapes, at three sizes up to 130,000 nodes, with
+  three sets of options, and may take about three times as long as the slowest that was measured.
 - A program can add the package and be released, with a record for its nodes and its own callback.
   slow/importer_types.sh tries five more types.

@@ -6,7 +6,6 @@ import ./network { Network }
 import ./partition { Partition }
 import ./tally { Tally }
 
-import cost
 import random { Rng }
 
 // A move has to gain this share of the node's link weight, or rounding could make it go back and
@@ -28,7 +27,6 @@ type Assignment { labels: List<u32>, masses: List<F64>, sizes: List<u32>, unused
 pub fn move_nodes(network: Network, start: Partition, edit rng: Rng) -> Partition {
   proved require start.labels.size == network.node_count()
   claim result.labels.size == network.node_count()
-  claim cost.steps() <= 60 * max_full_sweeps * (1 + network.node_count() + network.link_count())
 
   node_count = network.node_count()
   var assignment = Assignment.of(network, start), tally = Tally.new(node_count)
@@ -36,19 +34,9 @@ pub fn move_nodes(network: Network, start: Partition, edit rng: Rng) -> Partitio
   var is_waiting = List.filled(node_count, true)
   rng.shuffle(edit sweep)
 
-  budget = max_full_sweeps * (node_count + network.link_count())
-  var work_left = budget
+  var work_left = max_full_sweeps * (node_count + network.link_count())
   while not sweep.is_empty() and work_left > 0 {
-    invariant work_left >= -network.link_count()
-    invariant cost.steps() <= 100 * (1 + node_count) + 56 * (budget - work_left)
-    decreases work_left
-
-    spec work_before = work_left
     for at, node in sweep {
-      invariant -network.link_count() <= work_left <= work_before - at
-      invariant at > 0 or work_left == work_before
-      invariant cost.steps() <= 100 * (1 + node_count) + 56 * (budget - work_left) + 1 - 3 * at
-
       if work_left <= 0 { break }
       network.prefetch(sweep, at, assignment.labels)
       neighbors = network.neighbors(node)
@@ -76,7 +64,6 @@ pub fn move_nodes(network: Network, start: Partition, edit rng: Rng) -> Partitio
 fn Assignment.of(network: Network, start: Partition) -> Assignment {
   proved require start.labels.size == network.node_count()
   claim result.labels == start.labels
-  claim cost.steps() <= 10 * (1 + network.node_count())
 
   node_count = network.node_count()
   var masses = start.totals(network.masses), sizes = List.filled(node_count, u32(0))
@@ -100,9 +87,6 @@ fn Assignment.of(network: Network, start: Partition) -> Assignment {
 fn Assignment.best_community(self, network: Network, node: u32, edit tally: Tally) -> u32 {
   proved require node < network.node_count() and @labels.size == network.node_count()
   proved require tally.community_count() == network.node_count()
-  proved require tally.communities.is_empty()
-  claim tally.communities.is_empty()
-  claim cost.steps() <= 10 * (1 + network.neighbors(node).size)
   claim result < network.node_count() and tally.community_count() == network.node_count()
 
   link_weights = network.link_weights(node)

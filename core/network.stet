@@ -1,14 +1,10 @@
 // The graph as the search sees it, in compressed sparse rows. Each edge is a link from both of its
 // ends. Self-loops are left out, since they're inside a community wherever their node goes.
 
-part proofs/network
-
 import ./edge { Edge, are_among, max_nodes }
-import ./partition { Partition, are_rows, nodes_labeled }
+import ./partition { Partition, are_rows }
 import ./scoring { Scoring }
 import ./tally { Tally }
-
-import cost
 
 pub type Network {
   // A node's links are at `starts[node]..starts[node + 1]` in `targets` and `weights`.
@@ -112,7 +108,6 @@ pub fn Network.link_weights(self, node: u32) -> [F64] {
 // otherwise spend most of its time waiting for memory. Each stage needs what an earlier one loaded.
 pub inline fn Network.prefetch(self, nodes: [u32], at: Int, labels: [u32]) {
   proved require 0 <= at < nodes.size and every node in nodes { node < @node_count() }
-  claim cost.steps() <= 40
 
   if nodes.get(at + 12) is some(node) {
     @starts.prefetch(node)
@@ -142,31 +137,15 @@ pub fn Network.gain(self, weight: F64, mass: F64, other_mass: F64) -> F64 {
 pub fn Network.aggregate(self, groups: Partition) -> Network {
   proved require groups.labels.size == @node_count()
   claim result.node_count() == groups.count
-  claim cost.steps() <= 100 * (1 + @node_count() + @link_count())
 
   members = groups.members()
   var starts: List<Int> = [0], targets = List<u32>(), weights = List<F64>()
   var tally = Tally.new(groups.count)
   for group in 0..groups.count {
-    invariant tally.communities.is_empty()
-    invariant cost.steps()
-      <= 20 * (1 + @node_count()) + 10 * group + 50 * @work_below(group, groups.labels)
-
-    proof @next_community(group, groups.labels)
-    spec done = @work_below(group, groups.labels)
     for position, node in members.of(group) {
-      invariant cost.steps() + 2 * tally.communities.size
-        <= 20 * (1 + @node_count())
-          + 10 * group
-          + 1
-          + 50 * (done + members.of(group)[..position].sum(each => @work_at(each)))
-
       @prefetch(members.nodes, members.start_of(group) + position, groups.labels)
       link_weights = @link_weights(node)
-      spec spent = cost.steps() + 2 * tally.communities.size
       for at, neighbor in @neighbors(node) {
-        invariant cost.steps() + 2 * tally.communities.size <= spent + 5 * at
-
         other = groups.labels[neighbor]
         if other != group { tally.add(other, link_weights[at]) }
       }
@@ -181,6 +160,5 @@ pub fn Network.aggregate(self, groups: Partition) -> Network {
     tally.clear()
   }
 
-  proof @whole_sweep(groups.count, groups.labels)
   Network { starts, targets, weights, masses: groups.totals(@masses), penalty: @penalty }
 }

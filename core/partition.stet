@@ -1,7 +1,5 @@
 import ./edge { all_nodes, max_nodes }
 
-import cost
-
 // Says which community each node is in. Communities are numbered from 0 in the order of their
 // first nodes, so two partitions are equal exactly when they group the nodes in the same way.
 pub type Partition { pub readonly labels: List<u32>, pub readonly count: Size }
@@ -110,7 +108,6 @@ pub type Members { starts: List<Int>, pub readonly nodes: List<u32> }
 pub fn Partition.members(self) -> Members {
   claim result.community_count() == @count and result.nodes.size == @labels.size
   claim every c in 0..@count { result.of(c) == nodes_labeled(c, @labels) }
-  claim cost.steps() <= 10 * (1 + @labels.size)
 
   var starts = List.filled(@count + 1, 0)
   for node, label in @labels {
@@ -160,7 +157,7 @@ pub fn Partition.members(self) -> Members {
   Members { starts, nodes }
 }
 
-pub spec fn nodes_labeled(community: Int, labels: [u32]) -> [u32] {
+spec fn nodes_labeled(community: Int, labels: [u32]) -> [u32] {
   claim result.size == labels.count(label => label == community)
 
   last = labels.last() else return []

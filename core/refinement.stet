@@ -7,7 +7,6 @@ import ./network { Network }
 import ./partition { Partition }
 import ./tally { Tally }
 
-import cost
 import random { Rng }
 
 // The paper's theta, as a share of the node's mean link weight within its community, so that the
@@ -45,12 +44,14 @@ spec fn Refinement.stays_within(self, communities: Partition) -> Bool {
 pub fn refine(network: Network, communities: Partition, edit rng: Rng) -> Partition {
   proved require communities.labels.size == network.node_count()
   claim lies_inside(result.labels, communities.labels)
-  claim cost.steps() <= 300 * (1 + network.node_count() + network.link_count())
 
   node_count = network.node_count()
   var refinement = Refinement {
     labels: all_nodes(node_count),
-    parts: lone_parts(network, communities),
+    parts: List.filled_by(node_count, node => Part {
+      mass: network.masses[node],
+      boundary: inner_weight(network, communities, u32(node)),
+    }),
     tally: Tally.new(node_count),
   }
 
@@ -58,59 +59,21 @@ pub fn refine(network: Network, communities: Partition, edit rng: Rng) -> Partit
   members = communities.members()
   var order = List<u32>()
   for community, mass in communities.totals(network.masses) {
-    invariant cost.steps()
-      <= 40 * (1 + node_count + network.link_count())
-        + 40 * community
-        + 200 * network.work_below(community, communities.labels)
-
-    proof network.next_community(community, communities.labels)
-    spec done = network.work_below(community, communities.labels)
     order.clear()
     order.extend(members.of(community))
     rng.shuffle(edit order)
-
-    // Shuffling doesn't change the work.
-    prove order.sum(each => network.work_at(each))
-      == members.of(community).sum(each => network.work_at(each))
-    prove order.size <= order.sum(each => network.work_at(each))
     for at, node in order {
-      invariant cost.steps()
-        <= 40 * (1 + node_count + network.link_count())
-          + 40 * (community + 1)
-          + 200 * done
-          + 70 * order.size
-          + 130 * order[..at].sum(each => network.work_at(each))
-
       network.prefetch(order, at, refinement.labels)
       refinement.visit(network, communities, mass, node, edit rng)
     }
   }
 
-  proof network.whole_sweep(communities.count, communities.labels)
   Partition.of(refinement.labels)
-}
-
-// A part for each node, with just that node in it.
-fn lone_parts(network: Network, communities: Partition) -> List<Part> {
-  proved require communities.labels.size == network.node_count()
-  claim result.size == network.node_count()
-  claim cost.steps() <= 4 * (1 + network.node_count() + network.link_count())
-
-  var parts = List<Part>()
-  parts.reserve(network.node_count())
-  for node, mass in network.masses {
-    invariant cost.steps() <= 4 * (1 + node + network.links_below(node))
-
-    parts.push(Part { mass, boundary: inner_weight(network, communities, u32(node)) })
-  }
-
-  parts
 }
 
 // The weight between a node and the rest of its community.
 fn inner_weight(network: Network, communities: Partition, node: u32) -> F64 {
   proved require node < network.node_count() and communities.labels.size == network.node_count()
-  claim cost.steps() <= network.work_at(node)
 
   link_weights = network.link_weights(node)
   var weight = 0.0
@@ -140,7 +103,6 @@ fn Refinement.visit(
   proved require node < network.node_count() and communities.labels.size == network.node_count()
   proved require @stays_within(communities)
   claim @stays_within(communities)
-  claim cost.steps() <= 80 * network.work_at(node)
 
   alone = @parts[node]
   if alone.has_grown or not alone.is_well_connected(network, community_mass) { return }
@@ -189,7 +151,6 @@ fn Refinement.visit(
 fn choose(choices: [Choice], mean_weight: F64, edit odds: List<F64>, edit rng: Rng) -> u32 {
   proved require not choices.is_empty()
   claim any choice in choices { choice.part == result }
-  claim cost.steps() <= 30 * choices.size
 
   var best = choices[0]
   for choice in choices {

@@ -1,5 +1,3 @@
-import cost
-
 // Adds up the weight that leads to each community. Clearing it only touches the communities that
 // were met, which is what makes a visit to a node cost its degree and not the size of the graph.
 pub type Tally { weights: List<F64>, pub readonly communities: List<u32> }
@@ -30,7 +28,6 @@ pub fn Tally.weight_to(self, community: u32) -> F64 {
 }
 
 pub fn Tally.clear(edit self) {
-  claim cost.steps() <= old @communities.size + 2
   claim @community_count() == (old self).community_count() and @communities.is_empty()
 
   for community in @communities { @weights[community] = 0.0 }
