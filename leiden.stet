@@ -234,7 +234,24 @@ pub fn Graph.score(self, communities: [List<Node>], options: Options = Options {
     == (0.0 <= options.resolution <= F64.max_value()
       and lists_known_nodes_once(communities, @nodes))
 
-  @scoring(options).score(@edges, @partition_of(communities))
+  // The order of the lists, and of the nodes in them, makes no difference.
+  claim if succeeds {
+    every same: Partition {
+      if is_grouped_as(same.labels, communities, @nodes) {
+        identical(result, @scoring(options).score(@edges, same))
+      }
+    }
+  }
+
+  scorer = @scoring(options)
+  partition = @partition_of(communities)
+  prove every same: Partition {
+    if is_grouped_as(same.labels, communities, @nodes) { same == partition }
+  } by {
+    same_groups_are_equal(same, partition)
+  }
+
+  scorer.score(@edges, partition)
 }
 
 fn Graph.partition_of(self, communities: [List<Node>]) -> Partition fails InputError {

@@ -29,6 +29,19 @@ pub proof fn no_member_is_stranded(edges: [Edge], labels: [u32], node: Size, oth
   prove not cuts_no_inner_edge(side, edges, labels)
 }
 
+// Scoring the communities that a search returns gives the score that it reported, to the last bit.
+pub proof fn reported_score_is_the_answers(
+  graph: Graph<Text>,
+  options: Options,
+  start: [List<Text>],
+) {
+  claim if graph.find_communities(options, start) returns found {
+    if found.communities() returns lists {
+      if graph.score(lists, options) returns score { identical(score, found.score()) }
+    }
+  }
+}
+
 pub fn cluster_numbers(a: Int, b: Int, options: Options) -> List<List<Int>> {
   cluster(a, b, options)
 }

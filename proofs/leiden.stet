@@ -35,22 +35,3 @@ spec fn is_read_up_to<Node: Key + Copy + Owned>(
       }
     }
 }
-
-// Scoring the communities that a search returns gives the score that it reported, to the last bit.
-pub proof fn reported_score_is_the_answers(
-  graph: Graph<Text>,
-  options: Options,
-  start: [List<Text>],
-) {
-  claim if graph.find_communities(options, start) returns found {
-    if found.communities() returns lists {
-      if graph.score(lists, options) returns score { identical(score, found.score()) }
-    }
-  }
-
-  if graph.find_communities(options, start) returns found and found.communities() returns lists {
-    if graph.partition_of(lists) returns read_back {
-      same_groups_are_equal(read_back, found.answer())
-    }
-  }
-}
