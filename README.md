@@ -85,7 +85,8 @@ Of every search, however many passes it ran and wherever your callback stopped i
 - The scores never fall. This holds because it's checked on every pass: one that scores lower, as
   rounding can make it, is dropped.
 - No pass that ran scored more than the answer. The levels are those of the pass that was kept, each
-  split just as far as it must be.
+  split just as far as it must be. These two are proved of core/search.stet, and handing its result
+  on to you is only tested.
 - It's refused just when the resolution or the tolerance is bad, or `start` has an unknown or a
   repeated node.
 - It ends and doesn't panic, if the same is true of your callback and memory doesn't run out.
@@ -101,7 +102,8 @@ The proofs are checked for nodes that are Int or Text. That `Graph.score` of the
 random numbers. In them, a score is whatever core/scoring.stet computes.
 
 Your own `stet release` checks the package's guards again, for your node type. The first one takes
-some tens of seconds longer for that.
+some tens of seconds longer for that. `stet add` mentions two loops that may not end, because it
+doesn't use the claims that prove that they do.
 
 ## What's only tested
 - Scores match their textbook definitions, and neither a pass nor splitting the start lowers the
