@@ -75,6 +75,7 @@ fn Assignment.of(network: Network, start: Partition) -> Assignment {
     sizes[label] += 1
   }
 
+  // The start's communities all have members, so the unused labels are just those after them.
   prove every c, size in sizes { (size == 0) == (c >= start.count) }
   prove sizes[..start.count].count(size => size == 0) == 0
   prove sizes[start.count..].count(size => size == 0) == node_count - start.count

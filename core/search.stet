@@ -62,11 +62,14 @@ pub fn search(
   var rng = random.new(seed), best = Candidate.of(edges, scoring, [start])
   var scores: List<F64> = [best.score], has_converged = false
   while not has_converged and should_continue(scores) {
+    // `best` is one of the candidates so far, and none of the others scored more.
     invariant best.is_sound(edges, scoring)
     invariant identical(best.score, scoring.score(edges, best.partition))
     invariant any Candidate.of returned kept { identical(kept, best) }
-    invariant scores.size == run_pass.calls.size + 1
     invariant every Candidate.of returned candidate { not (candidate.score > best.score) }
+
+    // `scores` runs from the start's score to the best one's, with an entry for each pass.
+    invariant scores.size == run_pass.calls.size + 1
     invariant scores.size > 0
       and identical(scores[scores.size - 1], best.score)
       and never_fall(scores)
