@@ -101,8 +101,8 @@ The proofs are checked for nodes that are Int or Text. That `Graph.score` of the
 `score()` again is checked for Text alone. They rely on the claims of Stet's own union-find, Set and
 random numbers. In them, a score is whatever core/scoring.stet computes.
 
-Your own `stet release` checks the package's guards again, for your node type. The first one takes
-some tens of seconds longer for that. `stet add` mentions two loops that may not end, because it
+Your own `stet release` checks the package's guards again, for your node type. The first one can
+take a minute or so for that. `stet add` mentions two loops that may not end, because it
 doesn't use the claims that prove that they do.
 
 ## What's only tested
@@ -118,5 +118,5 @@ doesn't use the claims that prove that they do.
   scores, and both plain and optimized builds have to repeat them.
 - A pass takes roughly linear time. It's timed on six shapes, at three sizes up to 130,000 nodes, with
   three sets of options, and may take about three times as long as the slowest that was measured.
-- A program can add the package and be released, with a record for its nodes and its own callback.
-  slow/importer_types.sh tries five more types.
+- A program can add the package and be released, with its own callback and six types of node. That's
+  slow/importer.sh, which the gate doesn't run.

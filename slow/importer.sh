@@ -1,6 +1,7 @@
 #!/bin/sh
-# Releases a program that adds this package, with a node type and a callback of its own. That
+# Releases a program that adds this package, with node types and a callback of its own. That
 # release has to prove the package's guards again, so this finds a proof that only works here.
+# Run it from the project's top.
 set -eu
 
 package=$PWD
@@ -40,13 +41,11 @@ fn cluster<Node: Key + Copy + Owned>(a: Node, b: Node, lone: Node) {
   if not is_right { panic("the answer is wrong") }
 }
 
-END
-
-if [ "${1:-}" = more-types ]; then
-  cat >>src/main.stet <<'END'
+data Cell { sample: Text, id: Int }
 type Scope = root | inside(Scope)
 
 fn main() {
+  cluster(Cell { sample: "a", id: 1 }, Cell { sample: "a", id: 2 }, Cell { sample: "b", id: 1 })
   cluster<(Text, Int)>(("cell", 1), ("cell", 2), ("cell", 3))
   cluster<List<u8>>([], [1], [1, 2])
   cluster<Scope>(:root, :inside(:root), :inside(:inside(:root)))
@@ -54,15 +53,5 @@ fn main() {
   cluster<Int>(1, 2, 3)
 }
 END
-else
-  cat >>src/main.stet <<'END'
-data Cell { sample: Text, id: Int }
-
-fn main() {
-  cluster(Cell { sample: "a", id: 1 }, Cell { sample: "a", id: 2 }, Cell { sample: "b", id: 1 })
-}
-END
-fi
-
 stet release
 out/main
