@@ -169,3 +169,31 @@ test "a tolerance that's negative or not finite is refused" {
   tolerance = each(-0.1, F64.nan(), F64.infinity())
   expect karate_club().find_communities(Options { tolerance }) fails :bad_tolerance(_)
 }
+
+test "one very heavy edge doesn't stop the constant Potts model from finding the other groups" {
+  var graph = Graph<Text>.new()
+  graph.add_edge("ann", "ann", 1e16)
+  for (a, b) in [("bo", "cy"), ("cy", "di"), ("di", "bo")] { graph.add_edge(a, b) }
+  found = graph.find_communities(Options { objective: :constant_potts, resolution: 0.5 })
+  expect found.communities() == [["ann"], ["bo", "cy", "di"]]
+}
+
+test "very heavy edges don't stop modularity from finding the other groups" {
+  var graph = Graph<Text>.new()
+  graph.add_edge("ann", "bo", 1e12)
+  graph.add_edge("bo", "bo", 1e20)
+  for (a, b) in [("cy", "di"), ("di", "ed"), ("ed", "cy")] { graph.add_edge(a, b) }
+  expect graph.find_communities().communities() == [["ann", "bo"], ["cy", "di", "ed"]]
+}
+
+// A similarity matrix from a narrow kernel looks like this, with ones down its diagonal.
+test "groups are found whose links are far lighter than their nodes' self-loops" {
+  var graph = Graph<Int>.new()
+  for node in 0..3000 { graph.add_edge(node, node) }
+  for node in 0..3000 {
+    graph.add_edge(node, node - node % 3 + (node + 1) % 3, 1e-13)
+  }
+
+  found = graph.find_communities(Options { objective: :constant_potts, resolution: 5e-14 })
+  expect found.communities().size == 1000
+}
