@@ -1,4 +1,4 @@
-import ./core/samples { Sample, extreme_sample, is_nested, sample }
+import ./core/samples { Sample, extreme_sample, is_nested, sample, uneven_sample }
 
 import random
 
@@ -127,6 +127,17 @@ test "weights and resolutions of wildly different sizes break no rule" (seed: In
   expect drawn.is_connected(labels_at(found, found.level_count() - 1, drawn))
   expect found.has_converged and not found.scores.any(score => score.is_nan())
   for pass in 1..found.scores.size { expect found.scores[pass] >= found.scores[pass - 1] }
+}
+
+test "a group that stands apart is found, however heavy the rest of the graph is" (seed: Int) {
+  drawn = uneven_sample(seed)
+  options = Options { objective: drawn.objective, resolution: min(drawn.resolution, 1.0), seed }
+  var graph = graph_of(drawn)
+
+  // The rest begins from its own answer, so it has little to gain that could carry the pass.
+  start = graph.find_communities(options).communities()
+  for (a, b) in [("x", "y"), ("y", "z"), ("z", "x")] { graph.add_edge(a, b, 1.25) }
+  expect graph.find_communities(options, start).communities().has(["x", "y", "z"])
 }
 
 test "failures say what was wrong" {

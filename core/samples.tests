@@ -5,6 +5,7 @@ import ./edge { Edge }
 import ./network { Network }
 import ./scoring { Objective, Scoring }
 
+import big { Integer }
 import random
 
 pub data Sample {
@@ -47,6 +48,21 @@ pub fn extreme_sample(seed: Int) -> Sample {
   drawn
 }
 
+// The same graph, with up to three edges so heavy that a running sum would lose the others, in part
+// or altogether.
+pub fn uneven_sample(seed: Int) -> Sample {
+  var drawn = sample(seed), rng = random.stream(seed, 2)
+  for _ in 0..rng.between(1, 3) {
+    a = u32(rng.below(drawn.node_count))
+    b = if rng.chance(0.5) { a } else { u32(rng.below(drawn.node_count)) }
+    digits = if rng.chance(0.8) { rng.between(12, 20) } else { rng.between(20, 100) }
+    weight = (1.0 + rng.float()) * F64(10).powi(digits)
+    drawn.edges.insert(rng.below(drawn.edges.size + 1), Edge { a, b, weight })
+  }
+
+  drawn
+}
+
 pub fn Sample.scoring(self) -> Scoring { Scoring.new(@node_count, @edges, @objective, @resolution) }
 
 pub fn Sample.network(self) -> Network { Network.of(@edges, @scoring()) }
@@ -74,6 +90,35 @@ pub fn Sample.score(self, labels: [u32]) -> F64 {
   }
 
   score
+}
+
+// A float times 2^1126, which is always a whole number.
+pub fn whole(value: F64) -> Integer {
+  (fraction, exponent) = value.frexp()
+  Integer.from_int(fraction.ldexp(53).to_int() else panic("it's finite")).shl(exponent + 1073)
+}
+
+// A score with no rounding, as a numerator and a positive denominator. The denominator is the same
+// for every partition. The graph needs an edge.
+pub fn Sample.exact_score(self, labels: [u32]) -> (Integer, Integer) {
+  zero = whole(0.0)
+  var inside = zero, total = zero, degrees = List.filled(@node_count, zero)
+  for edge in @edges {
+    weight = whole(edge.weight)
+    total = total.add(weight)
+    if labels[edge.a] == labels[edge.b] { inside = inside.add(weight) }
+    for end in [edge.a, edge.b] { degrees[labels[end]] = degrees[labels[end]].add(weight) }
+  }
+
+  var pair_count = 0, squares = zero
+  for node, label in labels { pair_count += labels[..node].count(other => other == label) }
+  for degree in degrees { squares = squares.add(degree.mul(degree)) }
+
+  unit = total.mul(whole(4.0))
+  match @objective {
+    :modularity => (inside.mul(unit).sub(whole(@resolution).mul(squares)), total.mul(unit))
+    :constant_potts => (inside.sub(whole(@resolution).mul_int(pair_count)), whole(1.0))
+  }
 }
 
 // How far apart two scores may be through rounding alone.

@@ -1,4 +1,4 @@
-import ./samples { sample }
+import ./samples { sample, uneven_sample, whole }
 
 fn score(edges: [Edge], labels: [u32], objective: Objective, resolution: F64) -> F64 {
   scoring = Scoring.new(labels.size, edges, objective, resolution)
@@ -15,6 +15,29 @@ test "scores agree with the textbook definitions" (seed: Int) {
   drawn = sample(seed)
   found = score(drawn.edges, drawn.labels, drawn.objective, drawn.resolution)
   expect found.is_near(drawn.score(drawn.labels), drawn.rounding())
+}
+
+test "a score is right to 15 digits, however uneven the weights are" (seed: Int) {
+  drawn = uneven_sample(seed)
+  found = score(drawn.edges, drawn.labels, drawn.objective, drawn.resolution)
+  (numerator, denominator) = drawn.exact_score(drawn.labels)
+  expected = numerator.mul(whole(1.0))
+  error = whole(found).mul(denominator).sub(expected)
+  expect error.abs().mul_int(1_000_000_000_000_000).compare(expected.abs()) <= 0
+}
+
+// The search drops a pass that scores lower, so it would lose all that such a pass had found.
+test "the better of two partitions never scores lower, however little it gains" (seed: Int) {
+  drawn = uneven_sample(seed)
+  before = score(drawn.edges, drawn.labels, drawn.objective, drawn.resolution)
+  exact_before = drawn.exact_score(drawn.labels).0
+  for edge in drawn.edges.first_items(8) {
+    var moved = copy drawn.labels
+    moved[edge.a] = moved[edge.b]
+    after = score(drawn.edges, moved, drawn.objective, drawn.resolution)
+    order = drawn.exact_score(moved).0.compare(exact_before)
+    expect (order < 0 or after >= before) and (order > 0 or after <= before)
+  }
 }
 
 test "modularity doesn't depend on the unit of weight" {
