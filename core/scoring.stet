@@ -2,7 +2,10 @@
 // shares one: `penalty` times the product of their masses. So the search needn't tell them apart.
 
 import ./edge { Edge, are_among }
+import ./exact { Expansion, add_product }
 import ./partition { Partition }
+
+import math { ExactSum }
 
 pub type Objective = modularity | constant_potts
 
@@ -15,7 +18,6 @@ pub type Scoring {
   objective: Objective,
   resolution: F64,
   exponent: Exponent,
-  total_weight: F64,
   // A node's mass is its weighted degree for modularity, and 1 for the constant Potts model.
   pub readonly masses: List<F64>,
   pub readonly penalty: F64,
@@ -48,30 +50,74 @@ pub fn Scoring.new(
     :constant_potts => (List.filled(node_count, 1.0), resolution.ldexp(-exponent))
   }
 
-  Scoring { objective, resolution, exponent, total_weight, masses, penalty }
+  Scoring { objective, resolution, exponent, masses, penalty }
 }
 
 // An edge's weight, in the same unit as the penalty. It can round to 0 beside a far heavier edge.
 pub fn Scoring.weight_of(self, edge: Edge) -> F64 { edge.weight.ldexp(-@exponent) }
 
 // The score, up to a positive factor. Compare these and not scores, which can overflow.
+//
+// Its terms are added up exactly, and only then rounded, so that the better of two partitions never
+// scores lower. Otherwise one heavy edge could make the search drop a good pass.
 pub fn Scoring.quality(self, edges: [Edge], partition: Partition) -> F64 {
   proved require partition.labels.size == @masses.size and are_among(edges, @masses.size)
 
-  var inside = 0.0
+  match @objective {
+    :modularity => @modularity(edges, partition)
+    :constant_potts => @potts_quality(edges, partition)
+  }
+}
+
+fn Scoring.potts_quality(self, edges: [Edge], partition: Partition) -> F64 {
+  proved require partition.labels.size == @masses.size and are_among(edges, @masses.size)
+
+  var quality = ExactSum.new()
   for edge in edges {
-    if partition.labels[edge.a] == partition.labels[edge.b] { inside += @weight_of(edge) }
+    if partition.labels[edge.a] == partition.labels[edge.b] { quality.add(@weight_of(edge)) }
   }
 
-  masses = partition.totals(@masses)
-  match @objective {
-    :modularity => {
-      if edges.is_empty() { return 0.0 }
-      expected = masses.sum(mass => (mass / (2.0 * @total_weight)).powi(2))
-      inside / @total_weight - @resolution * expected
+  pair_count = partition.totals(@masses).sum(size => size * (size - 1.0) / 2.0)
+  quality.add_product(-@penalty, pair_count)
+  quality.value()
+}
+
+// In README.md's terms this is (4m Σe − γ ΣK²) / 4m², whose divisor is the same for any partition.
+fn Scoring.modularity(self, edges: [Edge], partition: Partition) -> F64 {
+  proved require are_among(edges, partition.labels.size)
+
+  if edges.is_empty() { return 0.0 }
+
+  var total = Expansion.zero(), inside = Expansion.zero()
+  var degrees = List.filled(partition.count, Expansion.zero())
+  for at, edge in edges {
+    // No sum has more parts than there are edges, which shows the prover that they fit in memory.
+    invariant total.parts.size <= at and inside.parts.size <= at
+    invariant degrees.size == partition.count
+      and every degree in degrees { degree.parts.size <= at }
+
+    weight = @weight_of(edge)
+    (a, b) = (partition.labels[edge.a], partition.labels[edge.b])
+    total.add(weight)
+    if a == b {
+      inside.add(weight)
+      degrees[a].add(2.0 * weight)
+    } else {
+      degrees[a].add(weight)
+      degrees[b].add(weight)
     }
-    :constant_potts => inside - @penalty * masses.sum(size => size * (size - 1.0) / 2.0)
   }
+
+  // With a huge resolution, both are scaled down so that the numerator can't overflow.
+  scale = if @resolution > 1e100 { F64(1).ldexp(-512) } else { 1.0 }
+  var numerator = ExactSum.new(), divisor = ExactSum.new()
+  add_product(edit numerator, 4.0 * scale, total, inside)
+  for degree in degrees {
+    add_product(edit numerator, -@resolution * scale, degree, degree)
+  }
+
+  add_product(edit divisor, 4.0 * scale, total, total)
+  numerator.value() / divisor.value()
 }
 
 // The score that the caller knows.

@@ -18,13 +18,15 @@ test "a pass can leave a community in pieces, and the next begins from those pie
 }
 
 test "a pass that rounding leaves with a lower score is dropped" {
-  edges = edges_of([(2, 2, 1e20), (2, 0, 1e14), (1, 1, 1.0), (1, 2, 1.0)])
-  scoring = Scoring.new(3, edges, :modularity, 0.3)
-  start = Partition.of([0, 1, 0])
+  // Node 0 is better off with node 1, but its light links to it are lost in a running sum.
+  heavy = edges_of([(0, 1, 1.0), (0, 2, 1.0 + 3e-12)])
+  edges = heavy + List.filled(40_000, Edge { a: 0, b: 1, weight: 1e-16 })
+  scoring = Scoring.new(3, edges, :constant_potts, 0.75)
+  start = Partition.of([0, 0, 1])
   var rng = random.new(0)
   proposals = run_pass(Network.of(edges, scoring), start, edit rng)
   score = scoring.score(edges, start)
-  expect score - 1e-15 < scoring.score(edges, proposals[proposals.size - 1]) < score
+  expect (score - scoring.score(edges, proposals[proposals.size - 1])).is_near(1e-12, 1e-15)
 
   outcome = search(edges, scoring, start, 0, 0.0, _ => true)
   expect outcome.levels == [start] and outcome.scores == [score, score] and outcome.has_converged

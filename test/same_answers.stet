@@ -11,12 +11,12 @@ import random
 data Recorded { shape: Shape, objective: Objective, seed: Int, hash: u64 }
 
 const recorded = [
-  Recorded { shape: :planted, objective: :modularity, seed: 0, hash: 0x37299e0e60be91c9 },
-  Recorded { shape: :unstructured, objective: :modularity, seed: 1, hash: 0x68172c90d894fa2d },
-  Recorded { shape: :unstructured, objective: :modularity, seed: 2, hash: 0x48ad8a404cbda7a6 },
-  Recorded { shape: :hubs, objective: :constant_potts, seed: -3, hash: 0x3bfa810bd5acb7b2 },
-  Recorded { shape: :grid, objective: :constant_potts, seed: 1 << 40, hash: 0x850bee05594aeb17 },
-  Recorded { shape: :path, objective: :modularity, seed: 5, hash: 0x74f4012d866f3fd5 },
+  Recorded { shape: :planted, objective: :modularity, seed: 0, hash: 0xe3be843d0ad02c52 },
+  Recorded { shape: :unstructured, objective: :modularity, seed: 1, hash: 0xebefe552625d3b11 },
+  Recorded { shape: :unstructured, objective: :modularity, seed: 2, hash: 0xb47586c7a81ee471 },
+  Recorded { shape: :hubs, objective: :constant_potts, seed: -3, hash: 0x0fcdd269fa1a543a },
+  Recorded { shape: :grid, objective: :constant_potts, seed: 1 << 40, hash: 0x6191bd1433431c53 },
+  Recorded { shape: :path, objective: :modularity, seed: 5, hash: 0x986010e40ca76732 },
 ]
 
 const node_count = 600
