@@ -197,3 +197,12 @@ test "groups are found whose links are far lighter than their nodes' self-loops"
   found = graph.find_communities(Options { objective: :constant_potts, resolution: 5e-14 })
   expect found.communities().size == 1000
 }
+
+test "a start with a very heavy node in it is still improved" {
+  var graph = Graph<Text>.new()
+  graph.add_edge("ann", "ann", 1e21)
+  graph.add_edge("bo", "ann", 1e6)
+  for (a, b) in [("cy", "di"), ("di", "ed"), ("ed", "cy")] { graph.add_edge(a, b, 1e-12) }
+  found = graph.find_communities(start: [["ann", "bo"]])
+  expect found.communities() == [["ann", "bo"], ["cy", "di", "ed"]]
+}
