@@ -1,5 +1,5 @@
 import ./edge { Edge }
-import ./samples { extreme_sample, is_nested, sample }
+import ./samples { extreme_sample, is_nested, sample, steep_sample, uneven_sample }
 import ./scoring { Scoring }
 
 test "a pass never lowers the score, and its levels nest and shrink" (seed: Int) {
@@ -27,6 +27,18 @@ test "a pass loses no more than rounding, with weights of wildly different sizes
     levels = run_pass(drawn.network(), partition, edit rng)
     partition = levels[levels.size - 1]
     expect scoring.quality(drawn.edges, partition) >= before - rounding
+  }
+}
+
+// Any loss at all would get the pass dropped, along with what it found among lighter edges.
+test "a pass over a small graph loses nothing, even beside very heavy edges" (seed: Int) {
+  drawn = if each(false, true) { steep_sample(seed) } else { uneven_sample(seed) }
+  var rng = random.new(seed), partition = Partition.of(drawn.labels)
+  for _ in 0..3 {
+    before = drawn.exact_score(partition.labels).0
+    levels = run_pass(drawn.network(), partition, edit rng)
+    partition = levels[levels.size - 1]
+    expect drawn.exact_score(partition.labels).0.compare(before) >= 0
   }
 }
 

@@ -63,6 +63,24 @@ pub fn uneven_sample(seed: Int) -> Sample {
   drawn
 }
 
+// A few nodes, with weights that are each of a different order. Most have modularity's default
+// resolution, at which a heavy node very nearly ties between joining a light neighbor and not.
+pub fn steep_sample(seed: Int) -> Sample {
+  var rng = random.new(seed)
+  node_count = rng.between(2, 4)
+  Sample {
+    node_count,
+    edges: List.filled_by(rng.between(2, 4), _ => Edge {
+      a: u32(rng.below(node_count)),
+      b: u32(rng.below(node_count)),
+      weight: F64(10).pow(24.0 * rng.float()),
+    }),
+    objective: if rng.chance(0.8) { :modularity } else { :constant_potts },
+    resolution: if rng.chance(0.8) { 1.0 } else { 3.0 * rng.float() },
+    labels: List.filled_by(node_count, _ => u32(rng.below(2))),
+  }
+}
+
 pub fn Sample.scoring(self) -> Scoring { Scoring.new(@node_count, @edges, @objective, @resolution) }
 
 pub fn Sample.network(self) -> Network { Network.of(@edges, @scoring()) }
