@@ -102,7 +102,9 @@ fn Assignment.best_community(self, network: Network, node: u32, edit tally: Tall
   mass = network.masses[node]
   var best = own, best_gain = tolerance * strength
   if @sizes[own] > 1 {
-    best_gain += network.gain(tally.weight_to(own), mass, @masses[own] - mass)
+    // A heavy node's mass can swamp the rest of its community's, so the doubt goes to staying.
+    others_mass = max(@masses[own] * (1.0 - tolerance) - mass, 0.0)
+    best_gain += network.gain(tally.weight_to(own), mass, others_mass)
     if best_gain < 0.0 {
       proof a_label_is_free(@sizes, own)
       best = @unused.last() else never

@@ -19,8 +19,8 @@ test "a pass can leave a community in pieces, and the next begins from those pie
 
 test "a pass that rounding leaves with a lower score is dropped" {
   // Node 0 is better off with node 1, but its light links to it are lost in a running sum.
-  heavy = edges_of([(0, 1, 1.0), (0, 2, 1.0 + 3e-12)])
-  edges = heavy + List.filled(40_000, Edge { a: 0, b: 1, weight: 1e-16 })
+  heavy = edges_of([(0, 1, 1.0), (0, 2, 1.0 + 5e-12)])
+  edges = heavy + List.filled(60_000, Edge { a: 0, b: 1, weight: 1e-16 })
   scoring = Scoring.new(3, edges, :constant_potts, 0.75)
   start = Partition.of([0, 0, 1])
   var rng = random.new(0)
