@@ -9,6 +9,14 @@
   answer.
 - **What if a starting community isn't connected?** It's split into its connected pieces, and not
   refused. That never lowers either score.
+- **Should `tolerance` be a share of the whole score?** It is now, so weight that no pass can change
+  ends the search sooner. With the constant Potts model, one self-loop of 10^9 beside 60,000 edges of
+  1 cut 31 passes to 1, and cost 7% of the other edges' score. The alternatives are to leave
+  self-loops out of it, or to measure against what the first pass gained.
+- **Should a pass that rounding makes worse be dropped?** It is now, so that scores never fall at
+  all, though the spec would let them. Anything else that the pass found goes with it, if that gained
+  even less than the rounding lost. The only case that's known takes tens of thousands of tiny edges
+  at one node. The alternative is to keep every pass, and let scores fall in their last digits.
 
 ## Rules that must always hold
 1. Every community that I get back is connected through its own edges, at every level, even if I
@@ -34,8 +42,8 @@
   the constant Potts model, the resolution counts as a weight here.
 - A partition that names an unknown node, or a node twice, is refused. An empty community is ignored.
 - `scores[0]` is the starting partition's score after it has been split into connected pieces.
-- If rounding would make a pass's score come out lower, that pass is dropped and the search ends. Its
-  entry in `scores` repeats the one before.
+- If rounding misleads a pass into a partition that scores lower, that pass is dropped and the search
+  ends. Its entry in `scores` repeats the one before.
 - `has_converged` means that the last pass gained no more than the tolerance. Another pass might
   still gain something.
 - Local moving stops once it has done the work of 100 full sweeps at a level, and leaves the rest to

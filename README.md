@@ -30,8 +30,8 @@ modularity 0.434
 demo/main.stet goes on to starting partitions and levels.
 
 ## Calls
-A node can be of any type that could be a Map's key. Weights are positive and finite. Repeated edges
-add up, and self-loops are allowed.
+A node can be of any type that could be a Map's key and owns its data, so use Text and not Str.
+Weights are positive and finite. Repeated edges add up, and self-loops are allowed.
 
 | On a `Graph` | What it does |
 |-|-|
@@ -67,12 +67,17 @@ communities:
   weight that a community needs for each pair of its nodes, so set it well below a typical edge's
   weight. With weights of 1, the default of 1 leaves every node alone.
 
+Self-loops and very heavy edges can make up most of a score. `tolerance` is a share of the whole, so
+lower it for such a graph, or the search may end after one pass.
+
 ## Speed
 Each sweep over the nodes takes time in proportion to the nodes and edges. On one core, a million
 nodes with ten million edges and clear communities take 2 passes, about 10 seconds and under 1 GB.
 A graph with little structure keeps gaining slightly: a million nodes with three million random edges
 take 69 passes and 100 seconds, so raise `tolerance` or set `max_passes` if that's too long. To time
 your own machine, run `stet build test/large_graphs.stet -o tmp/large && tmp/large 1000000`.
+Scores are added up exactly, so with weights that are spread over hundreds of orders of magnitude, a
+search by modularity can take three times as long.
 
 ## What's proved
 Of every search, however many passes it ran and wherever your callback stopped it:
@@ -106,6 +111,9 @@ take a minute or so for that. `stet add` mentions two loops that may not end, be
 doesn't use the claims that prove that they do.
 
 ## What's only tested
+- A score is right to 15 digits, and the better of two partitions never scores lower, so a pass is
+  dropped only if it really is worse. This is tested against exact arithmetic, on small graphs whose
+  weights are up to 10^100 apart.
 - Scores match their textbook definitions, and neither a pass nor splitting the start lowers the
   textbook score, apart from rounding. This is tested on generated graphs of up to 24 nodes, and on
   six shapes of 100,000 nodes with varied weights and a poor start. With weights from the smallest

@@ -80,7 +80,7 @@ pub fn search(
     before = best.quality
     next = Candidate.of(edges, scoring, run_pass(network, best.partition, edit rng))
 
-    // Every move in a pass gains something, but rounding can still make the total come out lower.
+    // Rounding can make a move that loses a little look like a gain.
     if next.score >= best.score { best = next }
     scores.push(best.score)
     has_converged = not is_progress(before, best.quality, tolerance)
