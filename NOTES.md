@@ -1,22 +1,7 @@
 # Notes
 
 ## Open questions about the spec
-- **What is a pass?** Here it's one whole Leiden iteration: local moving, refinement and
-  aggregation, repeated on ever coarser graphs until nothing more merges. A run can be stopped
-  between passes, or before the first, but not in the middle of one.
-- **Which levels are reported?** Each pass builds its own hierarchy, and those of different passes
-  don't nest. So the levels are those of the last pass that was kept, and the coarsest is the
-  answer.
-- **What if a starting community isn't connected?** It's split into its connected pieces, and not
-  refused. That never lowers either score.
-- **Should `tolerance` be a share of the whole score?** It is now, so weight that no pass can change
-  ends the search sooner. With the constant Potts model, one self-loop of 10^9 beside 60,000 edges of
-  1 cut 31 passes to 1, and cost 7% of the other edges' score. The alternatives are to leave
-  self-loops out of it, or to measure against what the first pass gained.
-- **Should a pass that rounding makes worse be dropped?** It is now, so that scores never fall at
-  all, though the spec would let them. Anything else that the pass found goes with it, if that gained
-  even less than the rounding lost. The only case that's known takes tens of thousands of tiny edges
-  at one node. The alternative is to keep every pass, and let scores fall in their last digits.
+None.
 
 ## Rules that must always hold
 1. Every community that I get back is connected through its own edges, at every level, even if I
@@ -26,9 +11,22 @@
 3. Each community lies wholly inside one community at the next coarser level.
 4. Each of my nodes is in exactly one community at each level.
 5. The same input and seed give me the same answer.
-6. A sweep over the nodes takes time in proportion to the size of my graph.
+6. A sweep over the nodes takes time in proportion to the size of my graph. In a tiered search, so
+   does a pass, however many communities or border groups there are.
+7. Every community of every tier is connected through its own edges, and lies wholly inside one
+   border group and one community of the tier before, even if I stop early.
+8. A community is split only if its parts together score at least as much as it would whole, at the
+   finer tier's resolution, apart from rounding.
+9. Each of my nodes is in exactly one community of each tier, and the same input and seed give the
+   same tiers.
 
 ## Other rules that a user would notice
+- A pass is one whole Leiden iteration: local moving, refinement and aggregation, repeated on ever
+  coarser graphs until nothing more merges. A run can be stopped between passes, or before the first,
+  but not in the middle of one.
+- The levels are those of the last pass that was kept, and the coarsest is the answer.
+- A starting community that isn't connected is split into its connected pieces, and not refused.
+- `tolerance` is a share of the whole score, including weight that no pass can change.
 - "The same input" includes the order in which nodes and edges were added.
 - Communities are numbered in the order of their first nodes, and list their nodes in the order that
   those were added.
@@ -43,10 +41,35 @@
 - A partition that names an unknown node, or a node twice, is refused. An empty community is ignored.
 - `scores[0]` is the starting partition's score after it has been split into connected pieces.
 - If rounding misleads a pass into a partition that scores lower, that pass is dropped and the search
-  ends. Its entry in `scores` repeats the one before.
+  ends. Anything else that the pass found goes with it. Its entry in `scores` repeats the one before.
 - `has_converged` means that the last pass gained no more than the tolerance. Another pass might
   still gain something.
 - Local moving stops once it has done the work of 100 full sweeps at a level, and leaves the rest to
   coarser levels and later passes.
 - Asking for a level that doesn't exist is the caller's mistake, and panics.
 - A graph holds at most 2^32 − 1 nodes. A full one still takes edges between the nodes that it has.
+
+Of a tiered search:
+- There's one tier for each resolution, in that order, counted from 0. The options' own resolution is
+  ignored, even if it's a bad one.
+- There's at least one resolution. Each is finite, at least 0, and higher than the one before.
+  Otherwise the call is refused, naming the first bad position, or saying that the list is empty.
+- Without borders, tier 0 has exactly the communities and scores of an ordinary search.
+- Each later tier splits the communities of the one before, seeking the best score at its own
+  resolution. One that splits none is still reported. Its first score is that of the tier before, at
+  the new resolution.
+- Every score is that of the whole graph, with the edges between communities and across borders.
+- Adding a resolution to the end of the list leaves the earlier tiers as they were.
+- The nodes that the borders leave out form one more group. A group needn't be connected, and an empty
+  one is ignored. An unknown or a repeated node is refused with its place, as a fault of the borders.
+- A starting community that crosses a border is refused, with the place of its first node that isn't
+  in the same group as its node 0. That's so even if none of its connected pieces would cross.
+- Of several faults, the first in this order is reported: the resolutions, the tolerance, the borders,
+  an unknown or a repeated node in the start, and a crossing.
+- The tolerance and the limit on passes apply to each tier separately.
+- The callback is asked before each pass, so not once a tier has converged or reached the limit. After
+  one no it isn't asked again. That tier keeps what it has, and the later ones repeat it, each scored
+  at its own resolution. None of these has converged.
+- Each community has its parent's number (none in tier 0), the weight of its own edges and that of
+  the edges that leave it. Those are running sums in the caller's units, in which a self-loop counts
+  once. One that's too large for a float is infinity.
