@@ -211,6 +211,7 @@ pub fn Graph.find_communities_while(
 
   outcome = search(
     @edges,
+    @edges,
     @scoring(options),
     @partition_of(start),
     options.seed,

@@ -20,9 +20,11 @@ pub data Outcome {
   has_converged: Bool,
 }
 
-// Before each pass, `should_continue` is given the scores so far.
+// Scores count all the `edges`, but nodes are only joined along `usable`, which is some or all of
+// them. Before each pass, `should_continue` is given the scores so far.
 pub fn search(
   edges: [Edge],
+  usable: [Edge],
   scoring: Scoring,
   start: Partition,
   seed: Int,
@@ -30,17 +32,17 @@ pub fn search(
   should_continue: fn([F64]) -> Bool,
 ) -> Outcome {
   proved require are_among(edges, start.labels.size) and scoring.masses.size == start.labels.size
-  proved require tolerance >= 0.0
+  proved require are_among(usable, start.labels.size) and tolerance >= 0.0
   claim terminates
   claim result.scores.size > 0
-  claim is_hierarchy(result.levels, edges, start.labels.size)
-  claim identical(result.scores[0], scoring.score(edges, connected_pieces(edges, start)))
+  claim is_hierarchy(result.levels, usable, start.labels.size)
+  claim identical(result.scores[0], scoring.score(edges, connected_pieces(usable, start)))
   claim identical(
     result.scores[result.scores.size - 1],
     scoring.score(edges, result.levels[result.levels.size - 1]),
   )
   claim if result.scores.size == 1 {
-    result.levels[result.levels.size - 1] == connected_pieces(edges, start)
+    result.levels[result.levels.size - 1] == connected_pieces(usable, start)
   }
 
   claim never_fall(result.scores)
@@ -54,16 +56,16 @@ pub fn search(
 
   // The levels are all those of the pass that was kept, or the start's if none was.
   claim any Candidate.of returned kept {
-    keeps_proposals(result.levels, kept.proposals, edges)
+    keeps_proposals(result.levels, kept.proposals, usable)
       and identical(kept.score, result.scores[result.scores.size - 1])
   }
 
-  network = Network.of(edges, scoring)
-  var rng = random.new(seed), best = Candidate.of(edges, scoring, [start])
+  network = Network.of(usable, scoring)
+  var rng = random.new(seed), best = Candidate.of(edges, usable, scoring, [start])
   var scores: List<F64> = [best.score], has_converged = false
   while not has_converged and should_continue(scores) {
     // `best` is one of the candidates so far, and none of the others scored more.
-    invariant best.is_sound(edges, scoring)
+    invariant best.is_sound(usable, scoring)
     invariant identical(best.score, scoring.score(edges, best.partition))
     invariant any Candidate.of returned kept { identical(kept, best) }
     invariant every Candidate.of returned candidate { not (candidate.score > best.score) }
@@ -73,12 +75,12 @@ pub fn search(
     invariant scores.size > 0
       and identical(scores[scores.size - 1], best.score)
       and never_fall(scores)
-    invariant identical(scores[0], scoring.score(edges, connected_pieces(edges, start)))
-    invariant scores.size > 1 or best.partition == connected_pieces(edges, start)
+    invariant identical(scores[0], scoring.score(edges, connected_pieces(usable, start)))
+    invariant scores.size > 1 or best.partition == connected_pieces(usable, start)
     decreases if has_converged { 0 } else { 1 + floats_above(best.quality) }
 
     before = best.quality
-    next = Candidate.of(edges, scoring, run_pass(network, best.partition, edit rng))
+    next = Candidate.of(edges, usable, scoring, run_pass(network, best.partition, edit rng))
 
     // Rounding can make a move that loses a little look like a gain.
     if next.score >= best.score { best = next }
@@ -86,12 +88,12 @@ pub fn search(
     has_converged = not is_progress(before, best.quality, tolerance)
   }
 
-  levels = connected_levels(start.labels.size, edges, best.proposals)
+  levels = connected_levels(start.labels.size, usable, best.proposals)
   proof pieces_are_unique(
     best.partition,
     levels[levels.size - 1],
     best.proposals[best.proposals.size - 1].labels,
-    edges,
+    usable,
   )
   Outcome { levels, scores, has_converged }
 }
@@ -99,21 +101,27 @@ pub fn search(
 // The levels that a pass proposed, with the connected pieces of the last one and their score.
 type Candidate { proposals: List<Partition>, partition: Partition, quality: F64, score: F64 }
 
-spec fn Candidate.is_sound(self, edges: [Edge], scoring: Scoring) -> Bool {
+spec fn Candidate.is_sound(self, usable: [Edge], scoring: Scoring) -> Bool {
   are_nested(@proposals, scoring.masses.size)
-    and are_pieces_of(@partition.labels, @proposals[@proposals.size - 1].labels, edges)
+    and are_pieces_of(@partition.labels, @proposals[@proposals.size - 1].labels, usable)
 }
 
-fn Candidate.of(edges: [Edge], scoring: Scoring, take proposals: List<Partition>) -> Candidate {
+fn Candidate.of(
+  edges: [Edge],
+  usable: [Edge],
+  scoring: Scoring,
+  take proposals: List<Partition>,
+) -> Candidate {
   proved require are_among(edges, scoring.masses.size)
+    and are_among(usable, scoring.masses.size)
     and are_nested(proposals, scoring.masses.size)
-  claim result.is_sound(edges, scoring) and result.proposals == old proposals
-  claim result.partition == connected_pieces(edges, result.proposals[result.proposals.size - 1])
+  claim result.is_sound(usable, scoring) and result.proposals == old proposals
+  claim result.partition == connected_pieces(usable, result.proposals[result.proposals.size - 1])
   claim identical(result.score, scoring.score(edges, result.partition))
 
   // A pass's communities are nearly always connected. But where weights differ by many orders of
   // magnitude, rounding can keep two groups together after the node between them has left.
-  partition = connected_pieces(edges, proposals[proposals.size - 1])
+  partition = connected_pieces(usable, proposals[proposals.size - 1])
   quality = scoring.quality(edges, partition)
   Candidate { proposals, partition, quality, score: scoring.score_of(quality) }
 }
