@@ -58,6 +58,9 @@ Of a tiered search:
 - Each later tier splits the communities of the one before, seeking the best score at its own
   resolution. One that splits none is still reported. Its first score is that of the tier before, at
   the new resolution.
+- A later tier's first pass takes about twice as long as another. Before its own iteration, it runs
+  one from single nodes, and takes up that split for each community that it's better for. In a tie
+  the community stays whole.
 - Every score is that of the whole graph, with the edges between communities and across borders.
 - Adding a resolution to the end of the list leaves the earlier tiers as they were.
 - The nodes that the borders leave out form one more group. A group needn't be connected, and an empty

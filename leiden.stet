@@ -214,6 +214,7 @@ pub fn Graph.find_communities_while(
     @edges,
     @scoring(options),
     @partition_of(start),
+    should_split: false,
     options.seed,
     options.tolerance,
     scores => {

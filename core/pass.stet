@@ -6,6 +6,7 @@ import ./local_moving { move_nodes }
 import ./network { Network }
 import ./partition { Partition }
 import ./refinement { refine }
+import ./splitting { split_where_better }
 
 import random { Rng }
 
@@ -17,7 +18,27 @@ type Pass { communities: Partition, levels: List<Partition> = [] }
 spec fn Pass.original_count(self) -> Int { (@levels.last() else @communities).labels.size }
 
 // Returns the levels that the pass built, from the finest to its answer. There's at least one.
-pub fn run_pass(network: Network, start: Partition, edit rng: Rng) -> List<Partition> {
+//
+// Moves of single nodes and parts can miss a much better split of a large community. So with
+// `should_split`, the pass first rebuilds each of the start's communities from single nodes, and
+// goes on from the parts wherever those score more. No link may then join two of the communities.
+pub fn run_pass(
+  network: Network,
+  start: Partition,
+  edit rng: Rng,
+  should_split: Bool = false,
+) -> List<Partition> {
+  proved require start.labels.size == network.node_count()
+  claim terminates
+  claim are_nested(result, network.node_count())
+
+  if not should_split { return iterate(network, start, edit rng) }
+
+  rebuilt = iterate(network, Partition.singletons(network.node_count()), edit rng)
+  iterate(network, split_where_better(network, start, rebuilt[rebuilt.size - 1]), edit rng)
+}
+
+fn iterate(network: Network, start: Partition, edit rng: Rng) -> List<Partition> {
   proved require start.labels.size == network.node_count()
   claim terminates
   claim are_nested(result, network.node_count())

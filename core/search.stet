@@ -22,11 +22,15 @@ pub data Outcome {
 
 // Scores count all the `edges`, but nodes are only joined along `usable`, which is some or all of
 // them. Before each pass, `should_continue` is given the scores so far.
+//
+// With `should_split`, the first pass also tries rebuilding each of the start's communities. The
+// usable edges then have to be the ones inside those.
 pub fn search(
   edges: [Edge],
   usable: [Edge],
   scoring: Scoring,
   start: Partition,
+  should_split: Bool,
   seed: Int,
   tolerance: F64,
   should_continue: fn([F64]) -> Bool,
@@ -80,7 +84,8 @@ pub fn search(
     decreases if has_converged { 0 } else { 1 + floats_above(best.quality) }
 
     before = best.quality
-    next = Candidate.of(edges, usable, scoring, run_pass(network, best.partition, edit rng))
+    proposals = run_pass(network, best.partition, edit rng, should_split and scores.size == 1)
+    next = Candidate.of(edges, usable, scoring, proposals)
 
     // Rounding can make a move that loses a little look like a gain.
     if next.score >= best.score { best = next }

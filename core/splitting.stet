@@ -1,0 +1,52 @@
+// Decides, for each community by itself, whether a proposed split is worth making. The whole score
+// couldn't, since one community's gain would hide another's loss.
+
+import ./network { Network }
+import ./partition { Partition }
+
+// Splits each community into its `parts`, but only if that raises the score. No link may join two
+// of the communities, and each part has to lie inside one.
+pub fn split_where_better(network: Network, communities: Partition, parts: Partition) -> Partition {
+  proved require communities.labels.size == network.node_count()
+  proved require parts.labels.size == network.node_count()
+  claim result.labels.size == network.node_count()
+
+  gains = gains_of_rejoining(network, communities, parts)
+
+  // A community that stays whole takes the label of any one of its parts.
+  var whole_labels = List.filled(communities.count, u32(0))
+  for node, community in communities.labels { whole_labels[community] = parts.labels[node] }
+
+  var labels = copy parts.labels
+  for node, community in communities.labels {
+    if gains[community] >= 0.0 { labels[node] = whole_labels[community] }
+  }
+
+  Partition.of(labels)
+}
+
+// What each community would gain if its parts were merged, one at a time. This leaves out whatever
+// is inside a part, so a heavy edge there can't swamp the comparison.
+fn gains_of_rejoining(network: Network, communities: Partition, parts: Partition) -> List<F64> {
+  proved require communities.labels.size == network.node_count()
+  proved require parts.labels.size == network.node_count()
+  claim result.size == communities.count
+
+  members = parts.members()
+  var gains = List.filled(communities.count, 0.0), merged_masses = copy gains
+  for part, mass in parts.totals(network.masses) {
+    var weight = 0.0, community: u32 = 0
+    for node in members.of(part) {
+      community = communities.labels[node]
+      link_weights = network.link_weights(node)
+      for at, neighbor in network.neighbors(node) {
+        if parts.labels[neighbor] < part { weight += link_weights[at] }
+      }
+    }
+
+    gains[community] += network.gain(weight, mass, merged_masses[community])
+    merged_masses[community] += mass
+  }
+
+  gains
+}
