@@ -3,7 +3,7 @@
 
 pub module
 
-part proofs/leiden
+part tiers, proofs/leiden
 
 // An importer's release checks this again for its own node type, but can't use claims on the guards
 // in generic code. So a guard that needs a claim has to be in core/, behind a `proved require`.
@@ -14,6 +14,7 @@ import ./core/edge { Edge, all_nodes, are_among, max_nodes, node_number }
 import ./core/partition { Partition, same_groups_are_equal }
 import ./core/scoring { Scoring }
 import ./core/search { Outcome, never_fall, search }
+import ./core/tiered_search { TierOutcome, search_tiers }
 
 pub type GraphError = bad_weight(F64) | too_many_nodes
 
@@ -379,26 +380,7 @@ pub fn Clustering.communities_at(self, level: Int) -> List<List<Node>> {
   claim lists_known_nodes_once(result, @nodes)
     and is_grouped_as(@levels[level].labels, result, @nodes)
 
-  partition = @levels[level]
-  var communities = List.filled(partition.count, List<Node>())
-  for number in 0..@nodes.size {
-    invariant communities.size == partition.count
-    invariant lists_known_nodes_once(communities, @nodes)
-    invariant every community, members in communities {
-      every node in members {
-        @nodes.position(node) is some(n) and n < number and partition.labels[n] == community
-      }
-    }
-
-    invariant every done in 0..number {
-      communities[partition.labels[done]].has(@nodes.key_at(done))
-    }
-
-    label = partition.label_of(number)
-    communities[label].push(@nodes.key_at(number))
-  }
-
-  communities
+  members_of(@levels[level], @nodes)
 }
 
 pub fn Clustering.community_at(self, level: Int, node: Node) -> Int? {
@@ -407,4 +389,41 @@ pub fn Clustering.community_at(self, level: Int, node: Node) -> Int? {
   claim if @nodes.position(node) is some(number) { result == Int(@levels[level].labels[number]) }
 
   Int(@levels[level].label_of(try @nodes.position(node)))
+}
+
+fn members_of<Node: Key + Copy + Owned>(
+  partition: Partition,
+  nodes: Set<Node>,
+) -> List<List<Node>> {
+  proved require partition.labels.size == nodes.size
+  claim result.size == partition.count
+  claim every number, label in partition.labels { result[label].has(nodes.key_at(number)) }
+  claim every community, members in result {
+    every node in members {
+      nodes.position(node) is some(n) and partition.labels[n] == community
+    }
+  }
+
+  claim result.sum(members => members.size) == nodes.size
+  claim lists_known_nodes_once(result, nodes) and is_grouped_as(partition.labels, result, nodes)
+
+  var communities = List.filled(partition.count, List<Node>())
+  for number in 0..nodes.size {
+    invariant communities.size == partition.count
+    invariant lists_known_nodes_once(communities, nodes)
+    invariant every community, members in communities {
+      every node in members {
+        nodes.position(node) is some(n) and n < number and partition.labels[n] == community
+      }
+    }
+
+    invariant every done in 0..number {
+      communities[partition.labels[done]].has(nodes.key_at(done))
+    }
+
+    label = partition.label_of(number)
+    communities[label].push(nodes.key_at(number))
+  }
+
+  communities
 }

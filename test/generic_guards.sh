@@ -9,4 +9,4 @@ deferred=$(echo "$report" | grep 'left to the prover of claims' || true)
 
 # core/ has many such guards, so finding none means that the report's wording has changed.
 echo "$deferred" | grep -q '^core/'
-if echo "$deferred" | grep '^leiden\.stet'; then exit 1; fi
+if echo "$deferred" | grep -E '^(leiden|tiers)\.stet'; then exit 1; fi

@@ -1,0 +1,95 @@
+// Graphs whose best tiers are known, seen as a user of the package sees them.
+
+import leiden { Graph, Options, Tier }
+
+fn graph_of(edges: [(Text, Text, F64)]) -> Graph<Text> {
+  var graph = Graph<Text>.new()
+  for (a, b, weight) in edges { graph.add_edge(a, b, weight) }
+  graph
+}
+
+// Two triangles, joined by an edge that's heavier than the others at its ends.
+fn triangles() -> Graph<Text> {
+  graph_of([
+    ("a", "b", 8.0),
+    ("a", "c", 4.0),
+    ("b", "c", 4.0),
+    ("c", "d", 6.0),
+    ("d", "e", 4.0),
+    ("d", "f", 4.0),
+    ("e", "f", 8.0),
+  ])
+}
+
+fn potts(seed: Int) -> Options { Options { objective: :constant_potts, seed } }
+
+// Writes each tier as in "ab c d ef".
+fn written(tiers: [Tier<Text>]) -> List<Text> {
+  tiers.map(tier => tier.communities().map(nodes => nodes.join("")).join(" "))
+}
+
+test "each tier splits the one before, where a separate search wouldn't nest" {
+  options = potts(each(0..100))
+  tiers = triangles().find_tiers([0.25, 1.0, 5.0, 9.0], options)
+  expect written(tiers) == ["abcdef", "abc def", "ab c d ef", "a b c d e f"]
+  expect tiers.map(tier => tier.resolution) == [0.25, 1.0, 5.0, 9.0]
+  expect tiers.map(tier => tier.score()) == [34.25, 26.0, 6.0, 0.0]
+  expect tiers[1..].map(tier => tier.scores[0]) == [23.0, 2.0, -2.0]
+  expect tiers.all(tier => tier.has_converged)
+  expect tiers[2].community_of("d") == 2 and tiers[2].community_of("z") is none
+
+  separate = triangles().find_communities(Options { ..options, resolution: 5.0 })
+  expect separate.communities() == [["a", "b"], ["c", "d"], ["e", "f"]]
+}
+
+test "modularity is that of the whole graph, and a tier that splits nothing is reported" {
+  graph = graph_of([
+    ("a", "b", 1.0),
+    ("a", "c", 1.0),
+    ("b", "c", 1.0),
+    ("c", "d", 1.0),
+    ("d", "e", 1.0),
+    ("d", "f", 1.0),
+    ("e", "f", 1.0),
+    ("x", "y", 93.0),
+  ])
+
+  tiers = graph.find_tiers([1.0, 2.0, 5.0], Options { seed: each(0..100) })
+  expect written(tiers) == ["abcdef xy", "abcdef xy", "abc def x y"]
+  for at, score in [0.1302, -0.7396, -2.1145] { expect tiers[at].score().is_near(score, 1e-15) }
+}
+
+test "with no passes, every tier is the start's connected pieces" {
+  options = Options { ..potts(each(0..100)), max_passes: 0 }
+  tiers = triangles().find_tiers([0.25, 1.0, 5.0], options, [["a", "b", "e", "f"]])
+  expect written(tiers) == ["ab c d ef", "ab c d ef", "ab c d ef"]
+  expect tiers.map(tier => tier.scores) == [[15.5], [14.0], [6.0]]
+  expect not tiers.any(tier => tier.has_converged)
+}
+
+test "a graph with no nodes has tiers with no communities" {
+  options = Options { objective: each(leiden.Objective.all), seed: each(0..100) }
+  tiers = graph_of([]).find_tiers([1.0, 4.0], options)
+  expect tiers.size == 2
+    and tiers.all(tier => tier.communities().is_empty() and tier.score() == 0.0)
+}
+
+test "resolutions have to be finite, at least 0 and rising" {
+  graph = triangles()
+  expect graph.find_tiers([]) fails :no_resolutions
+  expect graph.find_tiers([each(-1.0, F64.nan(), F64.infinity())]) fails :bad_resolution_at(0)
+  expect graph.find_tiers([1.0, 1.0]) fails :bad_resolution_at(1)
+  expect graph.find_tiers([2.0, 1.0]) fails :bad_resolution_at(1)
+  expect graph.find_tiers([0.5, each(F64.nan(), F64.infinity())]) fails :bad_resolution_at(1)
+  expect graph.find_tiers([1.0, 3.0, 2.0, -1.0]) fails :bad_resolution_at(2)
+  expect graph.find_tiers([0.0, 5e-324, F64.max_value()]).size == 3
+}
+
+test "the options' resolution is ignored, but their tolerance and the start are checked" {
+  graph = triangles()
+  options = Options { ..potts(0), resolution: each(9.0, -1.0, F64.nan()) }
+  expect written(graph.find_tiers([1.0], options)) == ["abc def"]
+  expect graph.find_tiers([1.0], Options { tolerance: -1.0 }) fails :bad_tolerance(_)
+  expect graph.find_tiers([1.0], start: [["z"]]) fails :unknown_node(_)
+  expect graph.find_tiers([1.0], start: [["a"], ["a"]]) fails :repeated_node(_)
+}

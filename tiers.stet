@@ -1,0 +1,83 @@
+// Finds communities, and the communities within each of those, at a rising list of resolutions.
+
+part of leiden
+
+// What only a tiered search can refuse. A bad tolerance or start is an InputError, as in any
+// search.
+pub type TierError =
+  | no_resolutions
+  // The position of the first one that's negative, not finite or no higher than the one before.
+  | bad_resolution_at(Int)
+
+TierError is Shown {
+  fn text(self) -> Text {
+    match self {
+      :no_resolutions => "the list of resolutions is empty"
+      :bad_resolution_at(position) =>
+        "resolution {position} must be finite, at least 0 and higher than any before it"
+    }
+  }
+}
+
+// Returns a tier for each resolution, and ignores the one in the options. Tier 0 is searched from
+// `start`, as in `find_communities`, and each later tier splits the communities of the one before.
+pub fn Graph.find_tiers(
+  self,
+  resolutions: [F64],
+  options: Options = Options {},
+  start: [List<Node>] = [],
+) -> List<Tier<Node>> fails InputError | TierError uses nothing {
+  check_resolutions(resolutions)
+  if not is_finite_and_not_negative(options.tolerance) {
+    fail InputError.bad_tolerance(options.tolerance)
+  }
+
+  outcomes = search_tiers(
+    @edges,
+    options.objective,
+    resolutions,
+    @partition_of(start),
+    options.seed,
+    options.tolerance,
+    scores => scores.size - 1 != options.max_passes,
+  )
+
+  nodes = Frozen.of(@nodes)
+  var tiers = List<Tier<Node>>()
+  for outcome in take outcomes {
+    TierOutcome { resolution, partition, scores, has_converged } = take outcome
+    tiers.push(Tier { nodes, partition, resolution, scores, has_converged })
+  }
+
+  tiers
+}
+
+fn check_resolutions(resolutions: [F64]) fails TierError {
+  if resolutions.is_empty() { fail :no_resolutions }
+  for at, resolution in resolutions {
+    is_rising = at == 0 or resolution > resolutions[at - 1]
+    if not (is_finite_and_not_negative(resolution) and is_rising) { fail :bad_resolution_at(at) }
+  }
+}
+
+// The communities at one resolution. They're numbered from 0, in the order of their first nodes.
+pub type Tier<Node: Key + Copy + Owned> {
+  // All the tiers of a search share one copy.
+  nodes: Frozen<Set<Node>>,
+  partition: Partition,
+  pub readonly resolution: F64,
+  // The whole graph's score at this resolution, before the tier's first pass and after each one.
+  pub readonly scores: List<F64>,
+  // False if the tier was stopped early.
+  pub readonly has_converged: Bool,
+} where scores.size > 0
+
+pub fn Tier.score(self) -> F64 { @scores[@scores.size - 1] }
+
+// Each community's nodes, in the order that they were added to the graph.
+pub fn Tier.communities(self) -> List<List<Node>> { members_of(@partition, @nodes.value) }
+
+// A node's position in `communities()`, or none if it wasn't in the graph.
+pub fn Tier.community_of(self, node: Node) -> Int? {
+  Int(@partition.label_of(try @nodes.value.position(node)))
+}

@@ -1,0 +1,136 @@
+import ./core/samples { Sample, extreme_sample, is_nested, sample, steep_sample, uneven_sample }
+
+import random
+
+type Weights = plain | uneven | steep | extreme
+
+fn sample_with(weights: Weights, seed: Int) -> Sample {
+  match weights {
+    :plain => sample(seed)
+    :uneven => uneven_sample(seed)
+    :steep => steep_sample(seed)
+    :extreme => extreme_sample(seed)
+  }
+}
+
+// The sample's own resolution, among others that are both near it and far from it.
+fn resolutions_of(drawn: Sample) -> List<F64> {
+  var resolutions = [0.1, 1.0, 1.1, 3.0, 1e15].map(factor => factor * drawn.resolution)
+  resolutions.extend([0.3, 2.0])
+  resolutions.retain(resolution => resolution.is_finite())
+  resolutions.sort_by(resolution => resolution)
+  resolutions.dedup()
+  resolutions
+}
+
+fn tiers_of(drawn: Sample, seed: Int, stop: Stop) -> List<Tier<Text>> {
+  graph_of(drawn).find_tiers(resolutions_of(drawn), options_of(drawn, seed, stop), start_of(drawn))
+}
+
+// Checks that the lists hold each node once, and agree with the lookup. Returns the lookup's
+// labels.
+fn labels_in(tier: Tier<Text>, drawn: Sample) -> List<u32> {
+  communities = tier.communities()
+  expect communities.sum(nodes => nodes.size) == drawn.node_count
+  expect communities.all(nodes => not nodes.is_empty())
+  List.filled_by(drawn.node_count, node => {
+    label = tier.community_of("n{node}") else panic("node {node} is missing")
+    expect communities[label].has("n{node}")
+    u32(label)
+  })
+}
+
+test "tiers are connected and nest, however early they stop" (
+  seed: Int,
+  weights: Weights,
+  stop: Stop,
+) {
+  drawn = sample_with(weights, seed)
+  tiers = tiers_of(drawn, seed, stop).map(tier => labels_in(tier, drawn))
+  expect tiers.all(labels => drawn.is_connected(labels))
+  for at in 1..tiers.size { expect is_nested(tiers[at], tiers[at - 1]) }
+}
+
+test "tier 0 is an ordinary search" (seed: Int, weights: Weights, stop: Stop) {
+  drawn = sample_with(weights, seed)
+  (graph, options) = (graph_of(drawn), options_of(drawn, seed, stop))
+  tier = graph.find_tiers([drawn.resolution], options, start_of(drawn))[0]
+  found = graph.find_communities(options, start_of(drawn))
+  expect tier.communities() == found.communities() and tier.scores == found.scores
+  expect tier.has_converged == found.has_converged
+}
+
+test "a tier's scores rise from the tier before's to its own" (
+  seed: Int,
+  weights: Weights,
+  stop: Stop,
+) {
+  drawn = sample_with(weights, seed)
+  graph = graph_of(drawn)
+  tiers = tiers_of(drawn, seed, stop)
+  for at, tier in tiers {
+    options = Options { objective: drawn.objective, resolution: tier.resolution }
+    expect at == 0 or tier.scores[0] == graph.score(tiers[at - 1].communities(), options)
+    expect tier.score() == graph.score(tier.communities(), options)
+    for pass in 1..tier.scores.size { expect tier.scores[pass] >= tier.scores[pass - 1] }
+  }
+}
+
+test "no community would score more whole than split, in exact arithmetic" (
+  seed: Int,
+  weights: Weights,
+) {
+  drawn = sample_with(weights, seed)
+  tiers = tiers_of(drawn, seed, each(:after_one_pass, :when_done))
+  for at in 1..tiers.size {
+    (parents, parts) = (labels_in(tiers[at - 1], drawn), labels_in(tiers[at], drawn))
+    if parts == parents { continue }
+
+    // At resolution 0, a score is just the weight inside the communities.
+    judge = Sample { ..drawn, resolution: tiers[at].resolution }
+    weigher = Sample { ..drawn, resolution: 0.0 }
+    (score, weight) = (judge.exact_score(parts).0, weigher.exact_score(parts).0)
+    for parent in Set.of(parents) {
+      first = parents.find(parent) else panic("it has a node")
+      rejoined = List.filled_by(parts.size, node => {
+        parts[if parents[node] == parent { first } else { node }]
+      })
+
+      if rejoined == parts { continue }
+
+      // Rounding is measured against the edges that this split cuts, and not the whole score.
+      loss = judge.exact_score(rejoined).0.sub(score)
+      cut = weigher.exact_score(rejoined).0.sub(weight)
+      expect loss.mul_int(1_000_000_000_000).compare(cut) <= 0
+    }
+  }
+}
+
+test "the same input gives the same tiers, whatever resolutions follow them" (seed: Int) {
+  drawn = sample(seed)
+  resolutions = resolutions_of(drawn)
+  fewer = resolutions[..1 + seed.floor_mod(resolutions.size)]
+  options = options_of(drawn, seed, :when_done)
+  tiers = tiers_of(drawn, seed, :when_done)
+  for at, tier in graph_of(drawn).find_tiers(fewer, options, start_of(drawn)) {
+    expect tier.communities() == tiers[at].communities() and tier.scores == tiers[at].scores
+  }
+}
+
+test "the tolerance and the limit on passes apply to each tier separately" {
+  var graph = Graph<Int>.new(), rng = random.new(1)
+  for _ in 0..1200 { graph.add_edge(rng.below(400), rng.below(400)) }
+  resolutions = [0.5, 2.0, 6.0]
+  for tier in graph.find_tiers(resolutions, Options { tolerance: 0.0, max_passes: 1 }) {
+    expect tier.scores.size == 2 and not tier.has_converged
+  }
+
+  tolerance = each(0.0, 0.01)
+  for tier in graph.find_tiers(resolutions, Options { tolerance }) {
+    expect tier.has_converged
+    for pass in 1..tier.scores.size {
+      is_small = tier.scores[pass] - tier.scores[pass - 1] <= tolerance * tier.scores[pass].abs()
+      expect is_small == (pass == tier.scores.size - 1)
+    }
+  }
+}
