@@ -8,6 +8,12 @@ pub type TierError =
   | no_resolutions
   // The position of the first one that's negative, not finite or no higher than the one before.
   | bad_resolution_at(Int)
+  // In these two, the place is `borders[community][position]`.
+  | unknown_border_node(Place)
+  | repeated_border_node(Place)
+  // The place in the start of the first node that isn't in the same group as its community's
+  // node 0.
+  | crosses_border(Place)
 
 TierError is Shown {
   fn text(self) -> Text {
@@ -15,28 +21,43 @@ TierError is Shown {
       :no_resolutions => "the list of resolutions is empty"
       :bad_resolution_at(position) =>
         "resolution {position} must be finite, at least 0 and higher than any before it"
+      :unknown_border_node(at) =>
+        "node {at.position} of border group {at.community} isn't in the graph"
+      :repeated_border_node(at) =>
+        "node {at.position} of border group {at.community} was already listed"
+      :crosses_border(at) =>
+        "node {at.position} of starting community {at.community} is across a border from its node 0"
     }
   }
 }
 
 // Returns a tier for each resolution, and ignores the one in the options. Tier 0 is searched from
 // `start`, as in `find_communities`, and each later tier splits the communities of the one before.
+//
+// No community has nodes from two of the groups in `borders`. The nodes that aren't listed there
+// form one more group.
 pub fn Graph.find_tiers(
   self,
   resolutions: [F64],
   options: Options = Options {},
   start: [List<Node>] = [],
+  borders: [List<Node>] = [],
 ) -> List<Tier<Node>> fails InputError | TierError uses nothing {
   check_resolutions(resolutions)
   if not is_finite_and_not_negative(options.tolerance) {
     fail InputError.bad_tolerance(options.tolerance)
   }
 
+  groups = @groups_of(borders)
+  first = @partition_of(start)
+  @check_within_groups(start, groups)
+
   outcomes = search_tiers(
     @edges,
     options.objective,
     resolutions,
-    @partition_of(start),
+    groups,
+    first,
     options.seed,
     options.tolerance,
     scores => scores.size - 1 != options.max_passes,
@@ -57,6 +78,36 @@ fn check_resolutions(resolutions: [F64]) fails TierError {
   for at, resolution in resolutions {
     is_rising = at == 0 or resolution > resolutions[at - 1]
     if not (is_finite_and_not_negative(resolution) and is_rising) { fail :bad_resolution_at(at) }
+  }
+}
+
+// Gives two nodes the same label just when they're in the same group.
+fn Graph.groups_of(self, borders: [List<Node>]) -> List<u32> fails TierError {
+  // A group is labeled by its first node, and no node has this number.
+  left_out = u32(max_nodes)
+  var labels = List.filled(@nodes.size, left_out)
+  for community, members in borders {
+    var label: u32 = 0
+    for position, node in members {
+      place = Place { community, position }
+      number = @nodes.position(node) else fail :unknown_border_node(place)
+      if labels[number] != left_out { fail :repeated_border_node(place) }
+      if position == 0 { label = node_number(number) }
+      labels[number] = label
+    }
+  }
+
+  labels
+}
+
+fn Graph.check_within_groups(self, start: [List<Node>], groups: [u32]) fails TierError {
+  require groups.size == @nodes.size
+
+  for community, members in start {
+    labels = members.map(node => @nodes.position(node).map(number => groups[number]))
+    if labels.find_where(label => label != labels[0]) is some(position) {
+      fail :crosses_border(Place { community, position })
+    }
   }
 }
 

@@ -23,8 +23,23 @@ fn resolutions_of(drawn: Sample) -> List<F64> {
   resolutions
 }
 
+// Up to three groups, each made of whole starting communities. Group 0 is left out of the borders.
+fn groups_in(drawn: Sample, seed: Int) -> List<u32> {
+  drawn.labels.map(label => u32(Int(label) % (1 + seed.floor_mod(3))))
+}
+
+fn borders_of(groups: [u32]) -> List<List<Text>> {
+  var borders = List.filled(3, List<Text>())
+  for node, group in groups {
+    if group > 0 { borders[group].push("n{node}") }
+  }
+
+  borders
+}
+
 fn tiers_of(drawn: Sample, seed: Int, stop: Stop) -> List<Tier<Text>> {
-  graph_of(drawn).find_tiers(resolutions_of(drawn), options_of(drawn, seed, stop), start_of(drawn))
+  (options, borders) = (options_of(drawn, seed, stop), borders_of(groups_in(drawn, seed)))
+  graph_of(drawn).find_tiers(resolutions_of(drawn), options, start_of(drawn), borders)
 }
 
 // Checks that the lists hold each node once, and agree with the lookup. Returns the lookup's
@@ -40,18 +55,20 @@ fn labels_in(tier: Tier<Text>, drawn: Sample) -> List<u32> {
   })
 }
 
-test "tiers are connected and nest, however early they stop" (
+test "tiers are connected, nest and keep to the borders, however early they stop" (
   seed: Int,
   weights: Weights,
   stop: Stop,
 ) {
   drawn = sample_with(weights, seed)
   tiers = tiers_of(drawn, seed, stop).map(tier => labels_in(tier, drawn))
-  expect tiers.all(labels => drawn.is_connected(labels))
+  expect tiers.all(
+    labels => drawn.is_connected(labels) and is_nested(labels, groups_in(drawn, seed))
+  )
   for at in 1..tiers.size { expect is_nested(tiers[at], tiers[at - 1]) }
 }
 
-test "tier 0 is an ordinary search" (seed: Int, weights: Weights, stop: Stop) {
+test "without borders, tier 0 is an ordinary search" (seed: Int, weights: Weights, stop: Stop) {
   drawn = sample_with(weights, seed)
   (graph, options) = (graph_of(drawn), options_of(drawn, seed, stop))
   tier = graph.find_tiers([drawn.resolution], options, start_of(drawn))[0]
@@ -112,7 +129,8 @@ test "the same input gives the same tiers, whatever resolutions follow them" (se
   fewer = resolutions[..1 + seed.floor_mod(resolutions.size)]
   options = options_of(drawn, seed, :when_done)
   tiers = tiers_of(drawn, seed, :when_done)
-  for at, tier in graph_of(drawn).find_tiers(fewer, options, start_of(drawn)) {
+  borders = borders_of(groups_in(drawn, seed))
+  for at, tier in graph_of(drawn).find_tiers(fewer, options, start_of(drawn), borders) {
     expect tier.communities() == tiers[at].communities() and tier.scores == tiers[at].scores
   }
 }
@@ -133,4 +151,32 @@ test "the tolerance and the limit on passes apply to each tier separately" {
       expect is_small == (pass == tier.scores.size - 1)
     }
   }
+}
+
+test "a start is refused just if it crosses a border" (seed: Int) {
+  drawn = sample(seed)
+  var rng = random.new(seed), groups = groups_in(drawn, seed)
+  groups[rng.below(groups.size)] = u32(rng.below(3))
+  graph = graph_of(drawn)
+  if is_nested(drawn.labels, groups) {
+    expect graph.find_tiers([1.0], Options {}, start_of(drawn), borders_of(groups)) succeeds
+  } else {
+    expect graph.find_tiers(
+      [1.0],
+      Options {},
+      start_of(drawn),
+      borders_of(groups),
+    ) fails :crosses_border(_)
+  }
+}
+
+test "a tiered search's failures say what was wrong" {
+  place = Place { community: 2, position: 1 }
+  expect "{TierError.no_resolutions}" == "the list of resolutions is empty"
+  expect "{TierError.bad_resolution_at(3)}"
+    == "resolution 3 must be finite, at least 0 and higher than any before it"
+  expect "{TierError.unknown_border_node(place)}" == "node 1 of border group 2 isn't in the graph"
+  expect "{TierError.repeated_border_node(place)}" == "node 1 of border group 2 was already listed"
+  expect "{TierError.crosses_border(place)}"
+    == "node 1 of starting community 2 is across a border from its node 0"
 }

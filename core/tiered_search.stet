@@ -14,19 +14,22 @@ pub data TierOutcome {
   has_converged: Bool,
 } where scores.size > 0
 
+// Nodes with different `groups` are never joined.
 // Before each pass, `should_continue` is given that tier's scores so far.
 pub fn search_tiers(
   edges: [Edge],
   objective: Objective,
   resolutions: [F64],
+  groups: [u32],
   start: Partition,
   seed: Int,
   tolerance: F64,
   should_continue: fn([F64]) -> Bool,
 ) -> List<TierOutcome> {
-  proved require are_among(edges, start.labels.size) and tolerance >= 0.0
+  proved require are_among(edges, start.labels.size) and groups.size == start.labels.size
+  proved require tolerance >= 0.0
 
-  var tiers = List<TierOutcome>(), usable = copy edges, current = start
+  var tiers = List<TierOutcome>(), usable = inner_edges(edges, groups), current = start
   for tier, resolution in resolutions {
     outcome = search(
       edges,

@@ -1,6 +1,6 @@
 // Graphs whose best tiers are known, seen as a user of the package sees them.
 
-import leiden { Graph, Options, Tier }
+import leiden { Graph, Options, Place, Tier }
 
 fn graph_of(edges: [(Text, Text, F64)]) -> Graph<Text> {
   var graph = Graph<Text>.new()
@@ -92,4 +92,41 @@ test "the options' resolution is ignored, but their tolerance and the start are 
   expect graph.find_tiers([1.0], Options { tolerance: -1.0 }) fails :bad_tolerance(_)
   expect graph.find_tiers([1.0], start: [["z"]]) fails :unknown_node(_)
   expect graph.find_tiers([1.0], start: [["a"], ["a"]]) fails :repeated_node(_)
+}
+
+test "no community crosses a border" {
+  tiers = triangles().find_tiers([0.25, 5.0], potts(each(0..100)), borders: [["c", "d"]])
+  expect written(tiers) == ["ab cd ef", "ab cd ef"]
+  expect tiers.map(tier => tier.score()) == [21.25, 7.0]
+}
+
+test "the nodes that are left out are one group, an empty one is ignored, and one may be in pieces" {
+  graph = triangles()
+  expect written(graph.find_tiers([0.25], potts(0), borders: [[]])) == ["abcdef"]
+  expect written(graph.find_tiers([0.25], potts(0), borders: [["a"]])) == ["a bcdef"]
+  expect written(graph.find_tiers([0.25], potts(0), borders: [[], ["f", "a"]])) == ["a bcde f"]
+}
+
+test "bad borders are refused with their place, and so is a start that crosses one" {
+  graph = triangles()
+  expect graph.find_tiers([1.0], borders: [["z"]]) fails :unknown_border_node(Place {
+    community: 0,
+    position: 0,
+  })
+
+  expect graph.find_tiers([1.0], borders: [["a"], ["b", "a"]]) fails :repeated_border_node(Place {
+    community: 1,
+    position: 1,
+  })
+
+  start: List<List<Text>> = [["e", "f"], ["a", "b", "c"]]
+  expect graph.find_tiers([1.0], Options {}, start, [["c", "d"]]) fails :crosses_border(Place {
+    community: 1,
+    position: 2,
+  })
+
+  // No edge joins these two, and empty lists still count in the place.
+  expect graph.find_tiers([1.0], Options {}, [[], ["f", "a"]], [["a"]]) fails :crosses_border(
+    Place { community: 1, position: 1 }
+  )
 }
