@@ -43,6 +43,22 @@ pub fn Graph.find_tiers(
   start: [List<Node>] = [],
   borders: [List<Node>] = [],
 ) -> List<Tier<Node>> fails InputError | TierError uses nothing {
+  @find_tiers_while(resolutions, options, start, borders, _ => true)
+}
+
+// How far a tiered search has got. The passes and the score are those of this tier.
+pub data TierProgress { tier: Size, pass_count: Size, score: F64 }
+
+// The same as `find_tiers`, but it asks `should_continue` before each pass, until that says no.
+// Then the tier keeps what it has, and the later ones repeat it.
+pub fn Graph.find_tiers_while(
+  self,
+  resolutions: [F64],
+  options: Options,
+  start: [List<Node>] = [],
+  borders: [List<Node>] = [],
+  should_continue: fn(TierProgress) -> Bool,
+) -> List<Tier<Node>> fails InputError | TierError {
   check_resolutions(resolutions)
   if not is_finite_and_not_negative(options.tolerance) {
     fail InputError.bad_tolerance(options.tolerance)
@@ -52,6 +68,7 @@ pub fn Graph.find_tiers(
   first = @partition_of(start)
   @check_within_groups(start, groups)
 
+  var may_continue = true
   outcomes = search_tiers(
     @edges,
     options.objective,
@@ -60,7 +77,12 @@ pub fn Graph.find_tiers(
     first,
     options.seed,
     options.tolerance,
-    scores => scores.size - 1 != options.max_passes,
+    (tier, scores) => {
+      pass_count = scores.size - 1
+      if pass_count == options.max_passes or not may_continue { return false }
+      may_continue = should_continue(TierProgress { tier, pass_count, score: scores[pass_count] })
+      may_continue
+    },
   )
 
   nodes = Frozen.of(@nodes)

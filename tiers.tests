@@ -180,3 +180,42 @@ test "a tiered search's failures say what was wrong" {
   expect "{TierError.crosses_border(place)}"
     == "node 1 of starting community 2 is across a border from its node 0"
 }
+
+test "the callback is asked before each pass, until its first no" (seed: Int, stop: Stop) {
+  drawn = sample(seed)
+  var expected = List<TierProgress>(), seen = List<TierProgress>()
+  unstopped = tiers_of(drawn, seed, stop)
+  for tier, found in unstopped {
+    for pass_count in 0..found.scores.size - 1 {
+      expected.push(TierProgress { tier, pass_count, score: found.scores[pass_count] })
+    }
+  }
+
+  // It says no just once, or never.
+  var rng = random.new(seed)
+  yes_count = rng.below(expected.size + 1)
+  graph = graph_of(drawn)
+  tiers = graph.find_tiers_while(
+    resolutions_of(drawn),
+    options_of(drawn, seed, stop),
+    start_of(drawn),
+    borders_of(groups_in(drawn, seed)),
+    progress => {
+      seen.push(progress)
+      seen.size != yes_count + 1
+    },
+  )
+
+  expect seen == expected.first_items(yes_count + 1) and tiers.size == unstopped.size
+  for at, tier in tiers {
+    if expected.get(yes_count) is some(last) and at >= last.tier {
+      options = Options { objective: drawn.objective, resolution: tier.resolution }
+      expect tier.communities() == tiers[last.tier].communities() and not tier.has_converged
+      expect tier.score() == graph.score(tier.communities(), options)
+      expect tier.scores.size == 1 + if at == last.tier { last.pass_count } else { 0 }
+    } else {
+      expect tier.communities() == unstopped[at].communities()
+      expect tier.has_converged == unstopped[at].has_converged
+    }
+  }
+}

@@ -14,8 +14,8 @@ pub data TierOutcome {
   has_converged: Bool,
 } where scores.size > 0
 
-// Nodes with different `groups` are never joined.
-// Before each pass, `should_continue` is given that tier's scores so far.
+// Nodes with different `groups` are never joined. Before each pass, `should_continue` is given the
+// tier's number and its scores so far.
 pub fn search_tiers(
   edges: [Edge],
   objective: Objective,
@@ -24,7 +24,7 @@ pub fn search_tiers(
   start: Partition,
   seed: Int,
   tolerance: F64,
-  should_continue: fn([F64]) -> Bool,
+  should_continue: fn(Size, [F64]) -> Bool,
 ) -> List<TierOutcome> {
   proved require are_among(edges, start.labels.size) and groups.size == start.labels.size
   proved require tolerance >= 0.0
@@ -39,7 +39,7 @@ pub fn search_tiers(
       should_split: tier > 0,
       seed,
       tolerance,
-      should_continue,
+      scores => should_continue(tier, scores),
     )
 
     current = outcome.levels[outcome.levels.size - 1]

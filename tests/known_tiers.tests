@@ -1,6 +1,6 @@
 // Graphs whose best tiers are known, seen as a user of the package sees them.
 
-import leiden { Graph, Options, Place, Tier }
+import leiden { Graph, Options, Place, Tier, TierProgress }
 
 fn graph_of(edges: [(Text, Text, F64)]) -> Graph<Text> {
   var graph = Graph<Text>.new()
@@ -129,4 +129,17 @@ test "bad borders are refused with their place, and so is a start that crosses o
   expect graph.find_tiers([1.0], Options {}, [[], ["f", "a"]], [["a"]]) fails :crosses_border(
     Place { community: 1, position: 1 }
   )
+}
+
+test "after the callback says no, the later tiers repeat the one that it stopped" {
+  var seen = List<TierProgress>()
+  tiers = triangles().find_tiers_while([0.25, 1.0, 5.0], potts(each(0..100)), [], [], progress => {
+    seen.push(progress)
+    progress.tier == 0
+  })
+
+  expect seen.last() == TierProgress { tier: 1, pass_count: 0, score: 23.0 }
+  expect written(tiers) == ["abcdef", "abcdef", "abcdef"]
+  expect tiers.map(tier => tier.score()) == [34.25, 23.0, -37.0]
+  expect tiers.map(tier => tier.has_converged) == [true, false, false]
 }
