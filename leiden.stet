@@ -14,6 +14,7 @@ import ./core/edge { Edge, all_nodes, are_among, max_nodes, node_number }
 import ./core/partition { Partition, same_groups_are_equal }
 import ./core/scoring { Scoring }
 import ./core/search { Outcome, never_fall, search }
+import ./core/summary
 import ./core/tiered_search { TierOutcome, search_tiers }
 
 pub type GraphError = bad_weight(F64) | too_many_nodes

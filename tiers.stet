@@ -88,8 +88,8 @@ pub fn Graph.find_tiers_while(
   nodes = Frozen.of(@nodes)
   var tiers = List<Tier<Node>>()
   for outcome in take outcomes {
-    TierOutcome { resolution, partition, scores, has_converged } = take outcome
-    tiers.push(Tier { nodes, partition, resolution, scores, has_converged })
+    TierOutcome { resolution, partition, summaries, scores, has_converged } = take outcome
+    tiers.push(Tier { nodes, partition, resolution, summaries, scores, has_converged })
   }
 
   tiers
@@ -133,12 +133,17 @@ fn Graph.check_within_groups(self, start: [List<Node>], groups: [u32]) fails Tie
   }
 }
 
+// A community's `parent`, `own_weight` and `leaving_weight`.
+pub type Summary = summary.Summary
+
 // The communities at one resolution. They're numbered from 0, in the order of their first nodes.
 pub type Tier<Node: Key + Copy + Owned> {
   // All the tiers of a search share one copy.
   nodes: Frozen<Set<Node>>,
   partition: Partition,
   pub readonly resolution: F64,
+  // One for each community.
+  pub readonly summaries: List<Summary>,
   // The whole graph's score at this resolution, before the tier's first pass and after each one.
   pub readonly scores: List<F64>,
   // False if the tier was stopped early.

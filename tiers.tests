@@ -219,3 +219,24 @@ test "the callback is asked before each pass, until its first no" (seed: Int, st
     }
   }
 }
+
+test "a summary describes its community" (seed: Int, weights: Weights, stop: Stop) {
+  drawn = sample_with(weights, seed)
+  tiers = tiers_of(drawn, seed, stop)
+  for at, tier in tiers {
+    communities = tier.communities()
+    expect tier.summaries.size == communities.size
+    for community, nodes in communities {
+      var weight_by_ends = [0.0, 0.0, 0.0]
+      for edge in drawn.edges {
+        weight_by_ends[[edge.a, edge.b].count(end => nodes.has("n{end}"))] += edge.weight
+      }
+
+      expect tier.summaries[community] == Summary {
+        parent: if at == 0 { none } else { tiers[at - 1].community_of(nodes[0]) },
+        own_weight: weight_by_ends[2],
+        leaving_weight: weight_by_ends[1],
+      }
+    }
+  }
+}

@@ -5,10 +5,12 @@ import ./edge { Edge, are_among }
 import ./partition { Partition }
 import ./scoring { Objective, Scoring }
 import ./search { search }
+import ./summary { Summary, summarize }
 
 pub data TierOutcome {
   resolution: F64,
   partition: Partition,
+  summaries: List<Summary>,
   // The score before the first pass, and after each one.
   scores: List<F64>,
   has_converged: Bool,
@@ -42,11 +44,14 @@ pub fn search_tiers(
       scores => should_continue(tier, scores),
     )
 
-    current = outcome.levels[outcome.levels.size - 1]
-    usable = inner_edges(edges, current.labels)
+    partition = outcome.levels[outcome.levels.size - 1]
+    summaries = summarize(edges, partition, if tier > 0 { current } else { none })
+    current = partition
+    usable = inner_edges(edges, partition.labels)
     tiers.push(TierOutcome {
       resolution,
-      partition: current,
+      partition,
+      summaries,
       scores: outcome.scores,
       has_converged: outcome.has_converged,
     })

@@ -1,6 +1,6 @@
 // Graphs whose best tiers are known, seen as a user of the package sees them.
 
-import leiden { Graph, Options, Place, Tier, TierProgress }
+import leiden { Graph, Options, Place, Summary, Tier, TierProgress }
 
 fn graph_of(edges: [(Text, Text, F64)]) -> Graph<Text> {
   var graph = Graph<Text>.new()
@@ -142,4 +142,31 @@ test "after the callback says no, the later tiers repeat the one that it stopped
   expect written(tiers) == ["abcdef", "abcdef", "abcdef"]
   expect tiers.map(tier => tier.score()) == [34.25, 23.0, -37.0]
   expect tiers.map(tier => tier.has_converged) == [true, false, false]
+}
+
+test "each community has a parent, and the weights of its own edges and of those that leave it" {
+  tiers = triangles().find_tiers([0.25, 1.0, 5.0, 9.0], potts(each(0..100)))
+  expect tiers[0].summaries == [Summary { parent: none, own_weight: 38.0, leaving_weight: 0.0 }]
+  expect tiers[2].summaries.map(summary => summary.parent) == [0, 0, 1, 1]
+  expect weights_in(tiers[2]) == [(8.0, 8.0), (0.0, 14.0), (0.0, 14.0), (8.0, 8.0)]
+}
+
+fn weights_in(tier: Tier<Text>) -> List<(F64, F64)> {
+  tier.summaries.map(summary => (summary.own_weight, summary.leaving_weight))
+}
+
+test "a self-loop counts once" {
+  graph = graph_of([("a", "a", 3.0), ("a", "b", 2.0)])
+  tiers = graph.find_tiers([1.0, 4.0], potts(each(0..100)))
+  expect written(tiers) == ["ab", "a b"] and tiers.map(tier => tier.score()) == [4.0, 3.0]
+  expect weights_in(tiers[0]) == [(5.0, 0.0)] and weights_in(tiers[1]) == [(3.0, 2.0), (0.0, 2.0)]
+}
+
+test "a weight that overflows is infinity, and a tiny one beside it is kept" {
+  (huge, tiny, infinity) = (F64.max_value(), 5e-324, F64.infinity())
+  graph = graph_of([("a", "b", huge), ("a", "b", huge), ("b", "c", tiny), ("c", "c", tiny)])
+  expect weights_in(graph.find_tiers([1.0], potts(0), borders: [["c"]])[0])
+    == [(infinity, tiny), (tiny, tiny)]
+  expect weights_in(graph.find_tiers([1.0], potts(0), borders: [["a"], ["b"]])[0])
+    == [(0.0, infinity), (0.0, infinity), (tiny, tiny)]
 }

@@ -1,0 +1,37 @@
+// What a tier reports about each of its communities.
+
+import ./edge { Edge, are_among }
+import ./partition { Partition }
+
+// Weights are in the caller's units, and a sum that's too large for a float is infinity.
+pub data Summary {
+  // The number of the community that it lies inside, in the tier before. It's none in tier 0.
+  parent: Int? = none,
+  // Of the edges with both ends in it. A self-loop counts once.
+  own_weight: F64 = 0.0,
+  // Of the edges with just one end in it.
+  leaving_weight: F64 = 0.0,
+}
+
+pub fn summarize(edges: [Edge], partition: Partition, parents: read Partition?) -> List<Summary> {
+  proved require are_among(edges, partition.labels.size)
+  proved require if parents is some(coarser) { coarser.labels.size == partition.labels.size }
+
+  // The search's scaled weights won't do here, since a light edge can round to 0 among them.
+  var summaries = List.filled(partition.count, Summary {})
+  for edge in edges {
+    (a, b) = (partition.labels[edge.a], partition.labels[edge.b])
+    if a == b {
+      summaries[a].own_weight += edge.weight
+    } else {
+      summaries[a].leaving_weight += edge.weight
+      summaries[b].leaving_weight += edge.weight
+    }
+  }
+
+  if parents is some(coarser) {
+    for node, label in partition.labels { summaries[label].parent = Int(coarser.labels[node]) }
+  }
+
+  summaries
+}
