@@ -25,24 +25,31 @@ data Changed { shape: Text, seed: Int, hash: u64 }
 
 // The nodes are Text, so that an answer that depended on their hashes would show. Half of the edges
 // weigh the same, so that ties have to be broken.
-fn answer_to(case: Recorded) -> Clustering<Text> {
+fn graph_of(shape: Shape) -> Graph<Text> {
   var graph = Graph<Text>.new(), rng = random.new(2)
-  for (a, b) in edges_of(case.shape, node_count) {
+  for (a, b) in edges_of(shape, node_count) {
     graph.add_edge("n{a}", "n{b}", if rng.chance(0.5) { 1.0 } else { 0.1 + 2.0 * rng.float() })
   }
 
+  graph
+}
+
+fn answer_to(case: Recorded) -> Clustering<Text> {
+  graph = graph_of(case.shape)
   resolution = if case.objective is :modularity { 1.0 } else { 0.05 }
   start = [List.filled_by(node_count / 3, node => "n{node}")]
   graph.find_communities(Options { objective: case.objective, resolution, seed: case.seed }, start)
 }
 
-// An FNV-1a hash of every level's lists, in order, and of every bit of every score.
+// A hash of every level's lists, in order, and of every bit of every score.
 fn hash_of(found: Clustering<Text>) -> u64 {
   levels = List.filled_by(found.level_count(), level => found.communities_at(level))
+  fnv_1a("{levels} {found.scores.map(score => score.bits())}")
+}
+
+fn fnv_1a(text: Str) -> u64 {
   var hash: u64 = 0xcbf2_9ce4_8422_2325
-  for byte in "{levels} {found.scores.map(score => score.bits())}".bytes {
-    hash = (hash ^ u64(byte)) *% 0x100_0000_01b3
-  }
+  for byte in text.bytes { hash = (hash ^ u64(byte)) *% 0x100_0000_01b3 }
 
   hash
 }
@@ -54,6 +61,14 @@ fn check(case: Recorded) {
   }
 }
 
+fn check_tiers() {
+  borders = [List.filled_by(node_count / 3, node => "n{node}")]
+  tiers = graph_of(:hubs).find_tiers([0.5, 2.0, 8.0], Options { seed: 6 }, borders: borders)
+  hash = fnv_1a("{tiers.map(tier => (tier.communities(), tier.scores.map(score => score.bits())))}")
+  if hash != 0x6df9801ea2590211 { fail Changed { shape: "hubs", seed: 6, hash } }
+}
+
 fn main() {
   for case in recorded { check(case) }
+  check_tiers()
 }
