@@ -149,13 +149,28 @@ pub type Tier<Node: Key + Copy + Owned> {
   // False if the tier was stopped early.
   pub readonly has_converged: Bool,
 } where scores.size > 0
+  claim @partition.labels.size == @nodes.value.size
 
 pub fn Tier.score(self) -> F64 { @scores[@scores.size - 1] }
 
 // Each community's nodes, in the order that they were added to the graph.
-pub fn Tier.communities(self) -> List<List<Node>> { members_of(@partition, @nodes.value) }
+pub fn Tier.communities(self) -> List<List<Node>> {
+  claim result.size == @partition.count
+  claim every community, members in result {
+    every node in members { @community_of(node) == community }
+  }
+
+  claim result.sum(members => members.size) == @nodes.value.size
+  claim lists_known_nodes_once(result, @nodes.value)
+    and is_grouped_as(@partition.labels, result, @nodes.value)
+
+  members_of(@partition, @nodes.value)
+}
 
 // A node's position in `communities()`, or none if it wasn't in the graph.
 pub fn Tier.community_of(self, node: Node) -> Int? {
+  claim (result is not none) == @nodes.value.has(node)
+  claim if @nodes.value.position(node) is some(number) { result == Int(@partition.labels[number]) }
+
   Int(@partition.label_of(try @nodes.value.position(node)))
 }

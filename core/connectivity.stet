@@ -172,6 +172,44 @@ proof fn stay_together(connected: List<u32>, other: List<u32>, edges: [Edge], a:
   prove parts_no_community(side, connected) and side[a] == side[b]
 }
 
+// The edges whose ends are in the same group.
+pub fn inner_edges(edges: [Edge], groups: [u32]) -> List<Edge> {
+  proved require are_among(edges, groups.size)
+  claim are_inner_edges(result, edges, groups)
+
+  edges.filter(edge => groups[edge.a] == groups[edge.b])
+}
+
+pub spec fn are_inner_edges(inner: [Edge], edges: [Edge], groups: [u32]) -> Bool {
+  are_among(edges, groups.size)
+    and are_among(inner, groups.size)
+    and (every edge in inner {
+      groups[edge.a] == groups[edge.b] and joins(edges, edge.a, edge.b)
+    })
+    and every edge in edges {
+      if groups[edge.a] == groups[edge.b] { joins(inner, edge.a, edge.b) }
+    }
+}
+
+spec fn joins(edges: [Edge], a: u32, b: u32) -> Bool {
+  any edge in edges { edge.a == a and edge.b == b }
+}
+
+// A community that's connected through the groups' inner edges can't cross from one to another.
+pub proof fn stays_inside(labels: List<u32>, groups: List<u32>, inner: [Edge], edges: [Edge]) {
+  require labels.size == groups.size, are_inner_edges(inner, edges, groups)
+  require are_connected(inner, labels)
+  claim lies_inside(labels, groups) and are_connected(edges, labels)
+
+  prove every a in 0..labels.size {
+    every b in 0..labels.size {
+      if labels[a] == labels[b] { groups[a] == groups[b] }
+    }
+  } by {
+    stay_together(labels, groups, inner, a, b)
+  }
+}
+
 // The same as `are_connected`, for the sets of a union-find.
 spec fn sets_are_connected(sets: UnionFind, edges: [Edge], node_count: Int) -> Bool {
   require are_among(edges, node_count)

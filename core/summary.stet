@@ -1,5 +1,6 @@
 // What a tier reports about each of its communities.
 
+import ./connectivity { lies_inside }
 import ./edge { Edge, are_among }
 import ./partition { Partition }
 
@@ -15,7 +16,12 @@ pub data Summary {
 
 pub fn summarize(edges: [Edge], partition: Partition, parents: read Partition?) -> List<Summary> {
   proved require are_among(edges, partition.labels.size)
-  proved require if parents is some(coarser) { coarser.labels.size == partition.labels.size }
+  proved require if parents is some(coarser) { lies_inside(partition.labels, coarser.labels) }
+  claim result.size == partition.count
+  claim match parents {
+    some(coarser) => has_parents(result, partition, coarser)
+    none => every summary in result { summary.parent is none }
+  }
 
   // The search's scaled weights won't do here, since a light edge can round to 0 among them.
   var summaries = List.filled(partition.count, Summary {})
@@ -34,4 +40,13 @@ pub fn summarize(edges: [Edge], partition: Partition, parents: read Partition?) 
   }
 
   summaries
+}
+
+// A community's parent is the coarser community of every one of its nodes.
+pub spec fn has_parents(summaries: [Summary], partition: Partition, coarser: Partition) -> Bool {
+  summaries.size == partition.count
+    and coarser.labels.size == partition.labels.size
+    and every node, label in partition.labels {
+      summaries[label].parent == Int(coarser.labels[node])
+    }
 }

@@ -1,11 +1,14 @@
 // Runs a search at each resolution in turn, within the communities of the one before. All the
 // communities are searched at once, so their number doesn't affect the time.
 
+import ./connectivity {
+  are_connected, connected_pieces, inner_edges, lies_inside, pieces_are_unique, stays_inside,
+}
 import ./edge { Edge, are_among }
 import ./partition { Partition }
 import ./scoring { Objective, Scoring }
-import ./search { search }
-import ./summary { Summary, summarize }
+import ./search { never_fall, search }
+import ./summary { Summary, has_parents, summarize }
 
 pub data TierOutcome {
   resolution: F64,
@@ -30,38 +33,114 @@ pub fn search_tiers(
 ) -> List<TierOutcome> {
   proved require are_among(edges, start.labels.size) and groups.size == start.labels.size
   proved require tolerance >= 0.0
+  claim terminates
+  claim result.size == resolutions.size
+  claim are_tiers(result, edges, objective, resolutions, groups)
 
-  var tiers = List<TierOutcome>(), usable = inner_edges(edges, groups), current = start
+  var tiers = List<TierOutcome>()
   for tier, resolution in resolutions {
-    outcome = search(
+    invariant tiers.size == tier and are_tiers(tiers, edges, objective, resolutions, groups)
+
+    is_later = tier > 0
+    first = if is_later { tiers[tier - 1].partition } else { start }
+    (partition, scores, has_converged) = search_within(
       edges,
-      usable,
-      Scoring.new(start.labels.size, edges, objective, resolution),
-      current,
-      should_split: tier > 0,
+      if is_later { first.labels[..] } else { groups },
+      Scoring.new(groups.size, edges, objective, resolution),
+      first,
+      should_split: is_later,
       seed,
       tolerance,
-      scores => should_continue(tier, scores),
+      so_far => should_continue(tier, so_far),
     )
 
-    partition = outcome.levels[outcome.levels.size - 1]
-    summaries = summarize(edges, partition, if tier > 0 { current } else { none })
-    current = partition
-    usable = inner_edges(edges, partition.labels)
-    tiers.push(TierOutcome {
-      resolution,
-      partition,
-      summaries,
-      scores: outcome.scores,
-      has_converged: outcome.has_converged,
-    })
+    summaries = summarize(edges, partition, if is_later { first } else { none })
+    tiers.push(TierOutcome { resolution, partition, summaries, scores, has_converged })
   }
 
   tiers
 }
 
-fn inner_edges(edges: [Edge], labels: [u32]) -> List<Edge> {
-  proved require are_among(edges, labels.size)
+pub spec fn are_tiers(
+  tiers: [TierOutcome],
+  edges: [Edge],
+  objective: Objective,
+  resolutions: [F64],
+  groups: [u32],
+) -> Bool {
+  tiers.size <= resolutions.size
+    and (every at, tier in tiers {
+      identical(tier.resolution, resolutions[at]) and tier.is_sound(edges, objective, groups)
+    })
+    and (tiers.is_empty() or every summary in tiers[0].summaries { summary.parent is none })
+    and every at in 1..tiers.size { tiers[at].divides(tiers[at - 1].partition, edges, objective) }
+}
 
-  edges.filter(edge => labels[edge.a] == labels[edge.b])
+// Its communities are connected and keep to the groups, and its scores rise to theirs.
+pub spec fn TierOutcome.is_sound(self, edges: [Edge], objective: Objective, groups: [u32]) -> Bool {
+  are_connected(edges, @partition.labels)
+    and lies_inside(@partition.labels, groups)
+    and @summaries.size == @partition.count
+    and never_fall(@scores)
+    and is_score_of(@scores[@scores.size - 1], @partition, edges, objective, @resolution)
+}
+
+// It began from the coarser communities and lies inside them. With no passes, it's the same.
+pub spec fn TierOutcome.divides(
+  self,
+  coarser: Partition,
+  edges: [Edge],
+  objective: Objective,
+) -> Bool {
+  lies_inside(@partition.labels, coarser.labels)
+    and has_parents(@summaries, @partition, coarser)
+    and is_score_of(@scores[0], coarser, edges, objective, @resolution)
+    and (@scores.size > 1 or @partition == coarser)
+}
+
+spec fn is_score_of(
+  score: F64,
+  partition: Partition,
+  edges: [Edge],
+  objective: Objective,
+  resolution: F64,
+) -> Bool {
+  are_among(edges, partition.labels.size)
+    and identical(
+      score,
+      Scoring.new(partition.labels.size, edges, objective, resolution).score(edges, partition),
+    )
+}
+
+// Returns the answer, its scores and whether it converged.
+fn search_within(
+  edges: [Edge],
+  groups: [u32],
+  scoring: Scoring,
+  start: Partition,
+  should_split: Bool,
+  seed: Int,
+  tolerance: F64,
+  should_continue: fn([F64]) -> Bool,
+) -> (Partition, List<F64>, Bool) {
+  proved require are_among(edges, groups.size) and scoring.masses.size == groups.size
+  proved require start.labels.size == groups.size and tolerance >= 0.0
+  proved require if should_split { groups == start.labels and are_connected(edges, groups) }
+  claim are_connected(edges, result.0.labels) and lies_inside(result.0.labels, groups)
+  claim result.1.size > 0 and never_fall(result.1)
+  claim identical(result.1[result.1.size - 1], scoring.score(edges, result.0))
+  claim if should_split {
+    identical(result.1[0], scoring.score(edges, start)) and (result.1.size > 1 or result.0 == start)
+  }
+
+  usable = inner_edges(edges, groups)
+  outcome = search(edges, usable, scoring, start, should_split, seed, tolerance, should_continue)
+  answer = outcome.levels[outcome.levels.size - 1]
+  proof stays_inside(answer.labels, groups, usable, edges)
+  prove if should_split { connected_pieces(usable, start) == start } by {
+    prove are_connected(usable, start.labels)
+    pieces_are_unique(connected_pieces(usable, start), start, start.labels, usable)
+  }
+
+  (answer, outcome.scores, outcome.has_converged)
 }
