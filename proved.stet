@@ -3,7 +3,7 @@
 
 import ./core/connectivity { are_connected, cuts_no_inner_edge, parts_no_community }
 import ./core/edge { Edge, are_among }
-import ./leiden { Clustering, Graph, Options, Progress }
+import ./leiden { Clustering, Graph, Options, Progress, TierProgress }
 
 // Two nodes that share a community at one level share one at the next.
 pub proof fn levels_nest(found: Clustering<Text>, level: Int, a: Text, b: Text) {
@@ -42,6 +42,29 @@ pub proof fn reported_score_is_the_answers(
   }
 }
 
+// Two nodes that share a community in any tier aren't parted by a border, and they share that
+// community's parent in the tier before.
+pub proof fn tiers_keep_within_borders_and_parents(
+  graph: Graph<Text>,
+  resolutions: [F64],
+  options: Options,
+  start: [List<Text>],
+  borders: [List<Text>],
+  a: Text,
+  b: Text,
+) {
+  claim if graph.find_tiers(resolutions, options, start, borders) returns tiers {
+    every at, tier in tiers {
+      if tier.community_of(a) is some(community) and tier.community_of(b) == community {
+        (every members in borders { members.has(a) == members.has(b) })
+          and tier.summaries[community].parent
+            == if at > 0 { tiers[at - 1].community_of(a) } else { none }
+          and (at == 0 or tiers[at - 1].community_of(a) == tiers[at - 1].community_of(b))
+      }
+    }
+  }
+}
+
 pub fn cluster_numbers(a: Int, b: Int, options: Options) -> List<List<Int>> {
   cluster(a, b, options)
 }
@@ -56,12 +79,17 @@ fn cluster<Node: Key + Copy + Owned>(a: Node, b: Node, options: Options) -> List
   graph.add_edge(a, b)
   found = graph.find_communities(options)
   _ = (found.community_of(a), graph.score(found.communities(), options))
+  for tier in graph.find_tiers([0.5, 2.0], options, borders: [[a]]) {
+    _ = (tier.communities(), tier.community_of(a), tier.score())
+  }
+
   found.communities()
 }
 
 // Stands for any caller's callback, since the prover allows a port to give any answers at all.
 pub port Caller {
   should_continue(progress: Progress) -> Bool
+  should_continue_tier(progress: TierProgress) -> Bool
 }
 
 // The claims of `find_communities_while` are proved for the callbacks that it's given, so this
@@ -85,5 +113,33 @@ pub fn search_and_ask(
     options,
     name_start,
     progress => Caller.should_continue(progress),
+  )
+}
+
+// The same for `find_tiers_while`.
+pub fn search_tiers_and_ask(
+  numbers: Graph<Int>,
+  names: Graph<Text>,
+  resolutions: [F64],
+  options: Options,
+  number_lists: (List<List<Int>>, List<List<Int>>),
+  name_lists: (List<List<Text>>, List<List<Text>>),
+) {
+  claim terminates
+  claim never panics
+
+  _ = numbers.find_tiers_while(
+    resolutions,
+    options,
+    number_lists.0,
+    number_lists.1,
+    progress => Caller.should_continue_tier(progress),
+  )
+  _ = names.find_tiers_while(
+    resolutions,
+    options,
+    name_lists.0,
+    name_lists.1,
+    progress => Caller.should_continue_tier(progress),
   )
 }

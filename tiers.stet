@@ -43,6 +43,21 @@ pub fn Graph.find_tiers(
   start: [List<Node>] = [],
   borders: [List<Node>] = [],
 ) -> List<Tier<Node>> fails InputError | TierError uses nothing {
+  claim terminates
+  claim never panics
+  claim succeeds == @is_good_tier_input(resolutions, options, start, borders)
+  claim if succeeds {
+    result.size == resolutions.size
+      and (every tier in result { identical(tier.nodes.value, @nodes) })
+      and are_tiers(
+        result.map(tier => tier.outcome()),
+        @edges,
+        options.objective,
+        resolutions,
+        @groups_of(borders),
+      )
+  }
+
   @find_tiers_while(resolutions, options, start, borders, _ => true)
 }
 
@@ -59,6 +74,19 @@ pub fn Graph.find_tiers_while(
   borders: [List<Node>] = [],
   should_continue: fn(TierProgress) -> Bool,
 ) -> List<Tier<Node>> fails InputError | TierError {
+  claim succeeds == @is_good_tier_input(resolutions, options, start, borders)
+  claim if succeeds {
+    result.size == resolutions.size
+      and (every tier in result { identical(tier.nodes.value, @nodes) })
+      and are_tiers(
+        result.map(tier => tier.outcome()),
+        @edges,
+        options.objective,
+        resolutions,
+        @groups_of(borders),
+      )
+  }
+
   check_resolutions(resolutions)
   if not is_finite_and_not_negative(options.tolerance) {
     fail InputError.bad_tolerance(options.tolerance)
@@ -95,7 +123,40 @@ pub fn Graph.find_tiers_while(
   tiers
 }
 
+spec fn Graph.is_good_tier_input(
+  self,
+  resolutions: [F64],
+  options: Options,
+  start: [List<Node>],
+  borders: [List<Node>],
+) -> Bool {
+  not resolutions.is_empty()
+    and are_good_resolutions(resolutions)
+    and 0.0 <= options.tolerance <= F64.max_value()
+    and lists_known_nodes_once(borders, @nodes)
+    and lists_known_nodes_once(start, @nodes)
+    and every members in start {
+      every node in members { are_in_same_group(node, members[0], borders) }
+    }
+}
+
+spec fn are_good_resolutions(resolutions: [F64]) -> Bool {
+  (every resolution in resolutions { 0.0 <= resolution <= F64.max_value() })
+    and every at in 1..resolutions.size { resolutions[at - 1] < resolutions[at] }
+}
+
+// No group has one without the other, which is also so if both were left out.
+spec fn are_in_same_group<Node: Key + Copy + Owned>(
+  a: Node,
+  b: Node,
+  borders: [List<Node>],
+) -> Bool {
+  every members in borders { members.has(a) == members.has(b) }
+}
+
 fn check_resolutions(resolutions: [F64]) fails TierError {
+  claim succeeds == (not resolutions.is_empty() and are_good_resolutions(resolutions))
+
   if resolutions.is_empty() { fail :no_resolutions }
   for at, resolution in resolutions {
     is_rising = at == 0 or resolution > resolutions[at - 1]
@@ -105,17 +166,33 @@ fn check_resolutions(resolutions: [F64]) fails TierError {
 
 // Gives two nodes the same label just when they're in the same group.
 fn Graph.groups_of(self, borders: [List<Node>]) -> List<u32> fails TierError {
+  claim succeeds == lists_known_nodes_once(borders, @nodes)
+  claim if succeeds {
+    result.size == @nodes.size and every a in 0..@nodes.size {
+      every b in 0..@nodes.size {
+        (result[a] == result[b]) == are_in_same_group(@nodes.key_at(a), @nodes.key_at(b), borders)
+      }
+    }
+  }
+
   // A group is labeled by its first node, and no node has this number.
   left_out = u32(max_nodes)
   var labels = List.filled(@nodes.size, left_out)
+  spec var places = List.filled(@nodes.size, Place { community: 0, position: 0 })
   for community, members in borders {
+    invariant are_groups_read_up_to(community, 0, borders, @nodes, labels, places)
+
     var label: u32 = 0
     for position, node in members {
+      invariant are_groups_read_up_to(community, position, borders, @nodes, labels, places)
+      invariant position == 0 or @nodes.position(members[0]) == Int(label)
+
       place = Place { community, position }
       number = @nodes.position(node) else fail :unknown_border_node(place)
       if labels[number] != left_out { fail :repeated_border_node(place) }
       if position == 0 { label = node_number(number) }
       labels[number] = label
+      spec places[number] = place
     }
   }
 
@@ -123,15 +200,19 @@ fn Graph.groups_of(self, borders: [List<Node>]) -> List<u32> fails TierError {
 }
 
 fn Graph.check_within_groups(self, start: [List<Node>], groups: [u32]) fails TierError {
-  require groups.size == @nodes.size
+  claim succeeds == every members in start {
+    every node in members { @label_in(groups, node) == @label_in(groups, members[0]) }
+  }
 
   for community, members in start {
-    labels = members.map(node => @nodes.position(node).map(number => groups[number]))
+    labels = members.map(node => @label_in(groups, node))
     if labels.find_where(label => label != labels[0]) is some(position) {
       fail :crosses_border(Place { community, position })
     }
   }
 }
+
+fn Graph.label_in(self, groups: [u32], node: Node) -> u32? { groups.get(try @nodes.position(node)) }
 
 // A community's `parent`, `own_weight` and `leaving_weight`.
 pub type Summary = summary.Summary
@@ -150,6 +231,16 @@ pub type Tier<Node: Key + Copy + Owned> {
   pub readonly has_converged: Bool,
 } where scores.size > 0
   claim @partition.labels.size == @nodes.value.size
+
+spec fn Tier.outcome(self) -> TierOutcome {
+  TierOutcome {
+    resolution: @resolution,
+    partition: @partition,
+    summaries: @summaries,
+    scores: @scores,
+    has_converged: @has_converged,
+  }
+}
 
 pub fn Tier.score(self) -> F64 { @scores[@scores.size - 1] }
 
