@@ -49,13 +49,17 @@ pub fn Graph.find_tiers(
   claim if succeeds {
     result.size == resolutions.size
       and (every tier in result { identical(tier.nodes.value, @nodes) })
-      and are_tiers(
-        result.map(tier => tier.outcome()),
-        @edges,
-        options.objective,
-        resolutions,
-        @groups_of(borders),
-      )
+      and are_tiers(result.map(tier => tier.outcome()), @edges, @groups_of(borders))
+  }
+
+  // A tier's last score is its own, and its first is that of the tier before.
+  claim if succeeds {
+    every at, tier in result {
+      scorer = Scoring.new(@nodes.size, @edges, options.objective, resolutions[at])
+      identical(tier.resolution, resolutions[at])
+        and identical(tier.score(), scorer.score(@edges, tier.partition))
+        and (at == 0 or identical(tier.scores[0], scorer.score(@edges, result[at - 1].partition)))
+    }
   }
 
   @find_tiers_while(resolutions, options, start, borders, _ => true)
@@ -78,13 +82,17 @@ pub fn Graph.find_tiers_while(
   claim if succeeds {
     result.size == resolutions.size
       and (every tier in result { identical(tier.nodes.value, @nodes) })
-      and are_tiers(
-        result.map(tier => tier.outcome()),
-        @edges,
-        options.objective,
-        resolutions,
-        @groups_of(borders),
-      )
+      and are_tiers(result.map(tier => tier.outcome()), @edges, @groups_of(borders))
+  }
+
+  // A tier's last score is its own, and its first is that of the tier before.
+  claim if succeeds {
+    every at, tier in result {
+      scorer = Scoring.new(@nodes.size, @edges, options.objective, resolutions[at])
+      identical(tier.resolution, resolutions[at])
+        and identical(tier.score(), scorer.score(@edges, tier.partition))
+        and (at == 0 or identical(tier.scores[0], scorer.score(@edges, result[at - 1].partition)))
+    }
   }
 
   check_resolutions(resolutions)
@@ -114,12 +122,13 @@ pub fn Graph.find_tiers_while(
   )
 
   nodes = Frozen.of(@nodes)
-  var tiers = List<Tier<Node>>()
-  for outcome in take outcomes {
-    TierOutcome { resolution, partition, summaries, scores, has_converged } = take outcome
-    tiers.push(Tier { nodes, partition, resolution, summaries, scores, has_converged })
-  }
+  tiers = outcomes.map(outcome => {
+    TierOutcome { resolution, partition, summaries, scores, has_converged } = outcome
+    Tier { nodes, partition, resolution, summaries, scores, has_converged }
+  })
 
+  // So all that's known of the outcomes is known of the tiers.
+  prove identical(tiers.map(tier => tier.outcome()), outcomes)
   tiers
 }
 

@@ -137,6 +137,7 @@ pub proof fn pieces_are_unique(
 
 proof fn pieces_lie_inside(first: List<u32>, second: List<u32>, proposal: [u32], edges: [Edge]) {
   require are_pieces_of(first, proposal, edges), are_pieces_of(second, proposal, edges)
+  require first.size <= max_nodes
   claim lies_inside(first, second)
 
   prove every a in 0..first.size {
@@ -149,8 +150,9 @@ proof fn pieces_lie_inside(first: List<u32>, second: List<u32>, proposal: [u32],
 }
 
 // If a partition cuts none of a connected community's edges, it doesn't part that community.
+// The limit on the size shows that `side` is one of the lists that `are_connected` covers.
 proof fn stay_together(connected: List<u32>, other: List<u32>, edges: [Edge], a: Int, b: Int) {
-  require are_connected(edges, connected), other.size == connected.size
+  require are_connected(edges, connected), other.size == connected.size, other.size <= max_nodes
   require every edge in edges {
     if connected[edge.a] == connected[edge.b] { other[edge.a] == other[edge.b] }
   }
@@ -198,7 +200,7 @@ spec fn joins(edges: [Edge], a: u32, b: u32) -> Bool {
 // A community that's connected through the groups' inner edges can't cross from one to another.
 pub proof fn stays_inside(labels: List<u32>, groups: List<u32>, inner: [Edge], edges: [Edge]) {
   require labels.size == groups.size, are_inner_edges(inner, edges, groups)
-  require are_connected(inner, labels)
+  require are_connected(inner, labels), labels.size <= max_nodes
   claim lies_inside(labels, groups) and are_connected(edges, labels)
 
   prove every a in 0..labels.size {

@@ -35,13 +35,30 @@ pub fn search_tiers(
   proved require tolerance >= 0.0
   claim terminates
   claim result.size == resolutions.size
-  claim are_tiers(result, edges, objective, resolutions, groups)
+  claim every tier in result { tier.partition.labels.size == groups.size }
+  claim are_tiers(result, edges, groups)
+
+  // A tier's last score is its own, and its first is that of the tier before.
+  claim every at, tier in result {
+    scoring = Scoring.new(groups.size, edges, objective, resolutions[at])
+    identical(tier.resolution, resolutions[at])
+      and identical(tier.scores[tier.scores.size - 1], scoring.score(edges, tier.partition))
+      and (at == 0 or identical(tier.scores[0], scoring.score(edges, result[at - 1].partition)))
+  }
 
   var tiers = List<TierOutcome>()
   for tier, resolution in resolutions {
-    invariant tiers.size == tier and are_tiers(tiers, edges, objective, resolutions, groups)
+    invariant tiers.size == tier and are_tiers(tiers, edges, groups)
+    invariant every done in tiers { done.partition.labels.size == groups.size }
+    invariant every at, done in tiers {
+      scoring = Scoring.new(groups.size, edges, objective, resolutions[at])
+      identical(done.resolution, resolutions[at])
+        and identical(done.scores[done.scores.size - 1], scoring.score(edges, done.partition))
+        and (at == 0 or identical(done.scores[0], scoring.score(edges, tiers[at - 1].partition)))
+    }
 
     is_later = tier > 0
+    prove if is_later { tiers[tier - 1].is_sound(edges, groups) }
     first = if is_later { tiers[tier - 1].partition } else { start }
     (partition, scores, has_converged) = search_within(
       edges,
@@ -55,61 +72,40 @@ pub fn search_tiers(
     )
 
     summaries = summarize(edges, partition, if is_later { first } else { none })
-    tiers.push(TierOutcome { resolution, partition, summaries, scores, has_converged })
+    next = TierOutcome { resolution, partition, summaries, scores, has_converged }
+
+    // An importer's release searches for this proof afresh, and these steps keep that short.
+    prove if is_later { next.divides(first) }
+    prove next.is_sound(edges, groups)
+    tiers.push(next)
   }
 
   tiers
 }
 
-pub spec fn are_tiers(
-  tiers: [TierOutcome],
-  edges: [Edge],
-  objective: Objective,
-  resolutions: [F64],
-  groups: [u32],
-) -> Bool {
-  tiers.size <= resolutions.size
-    and (every at, tier in tiers {
-      identical(tier.resolution, resolutions[at]) and tier.is_sound(edges, objective, groups)
-    })
+pub spec fn are_tiers(tiers: [TierOutcome], edges: [Edge], groups: [u32]) -> Bool {
+  (every tier in tiers { tier.is_sound(edges, groups) })
     and (tiers.is_empty() or every summary in tiers[0].summaries { summary.parent is none })
-    and every at in 1..tiers.size { tiers[at].divides(tiers[at - 1].partition, edges, objective) }
+    and every at in 1..tiers.size { tiers[at].divides(tiers[at - 1].partition) }
 }
 
-// Its communities are connected and keep to the groups, and its scores rise to theirs.
-pub spec fn TierOutcome.is_sound(self, edges: [Edge], objective: Objective, groups: [u32]) -> Bool {
+// Its communities are connected and keep to the groups, and its scores never fall.
+pub spec fn TierOutcome.is_sound(self, edges: [Edge], groups: [u32]) -> Bool {
+  opaque
+
   are_connected(edges, @partition.labels)
     and lies_inside(@partition.labels, groups)
     and @summaries.size == @partition.count
     and never_fall(@scores)
-    and is_score_of(@scores[@scores.size - 1], @partition, edges, objective, @resolution)
 }
 
-// It began from the coarser communities and lies inside them. With no passes, it's the same.
-pub spec fn TierOutcome.divides(
-  self,
-  coarser: Partition,
-  edges: [Edge],
-  objective: Objective,
-) -> Bool {
+// It lies inside the coarser communities, and with no passes it's the same.
+pub spec fn TierOutcome.divides(self, coarser: Partition) -> Bool {
+  opaque
+
   lies_inside(@partition.labels, coarser.labels)
     and has_parents(@summaries, @partition, coarser)
-    and is_score_of(@scores[0], coarser, edges, objective, @resolution)
     and (@scores.size > 1 or @partition == coarser)
-}
-
-spec fn is_score_of(
-  score: F64,
-  partition: Partition,
-  edges: [Edge],
-  objective: Objective,
-  resolution: F64,
-) -> Bool {
-  are_among(edges, partition.labels.size)
-    and identical(
-      score,
-      Scoring.new(partition.labels.size, edges, objective, resolution).score(edges, partition),
-    )
 }
 
 // Returns the answer, its scores and whether it converged.
@@ -127,7 +123,8 @@ fn search_within(
   proved require start.labels.size == groups.size and tolerance >= 0.0
   proved require if should_split { groups == start.labels and are_connected(edges, groups) }
   claim are_connected(edges, result.0.labels) and lies_inside(result.0.labels, groups)
-  claim result.1.size > 0 and never_fall(result.1)
+  claim result.1.size > 0
+  claim never_fall(result.1)
   claim identical(result.1[result.1.size - 1], scoring.score(edges, result.0))
   claim if should_split {
     identical(result.1[0], scoring.score(edges, start)) and (result.1.size > 1 or result.0 == start)

@@ -39,6 +39,20 @@ fn cluster<Node: Key + Copy + Owned>(a: Node, b: Node, lone: Node) {
       and found.score() == graph.score([[a, b]])
       and graph.node_count() + graph.edge_count() == 4
   if not is_right { panic("the answer is wrong") }
+
+  tiers = graph.find_tiers_while([0.5, 9.0], Options {}, [[a]], [[a, b]], progress => {
+    if progress.tier > 1 { panic("there are just two tiers") }
+    Console.print("tier {progress.tier}")
+    true
+  })
+
+  [types, subtypes] = tiers else panic("there's a tier for each resolution")
+  are_tiers_right =
+    types.communities() == [[a, b], [lone]]
+      and subtypes.community_of(lone) == 2
+      and subtypes.summaries.map(summary => summary.parent) == [0, 0, 1]
+      and graph.find_tiers([0.5, 9.0]).map(tier => tier.score()) == [types.score(), subtypes.score()]
+  if not are_tiers_right { panic("the tiers are wrong") }
 }
 
 data Cell { sample: Text, id: Int }
