@@ -2,27 +2,38 @@
 
 import leiden { Options }
 
+// Kahan's sum. A plain one drifts over a million edges, and a high resolution magnifies that.
+type Sum { value: F64 = 0.0, excess: F64 = 0.0 }
+
+fn Sum.add(edit self, term: F64) {
+  corrected = term - @excess
+  next = @value + corrected
+  @excess = (next - @value) - corrected
+  @value = next
+}
+
 // Each label has to be below the number of nodes.
 pub fn textbook_score(edges: [(Int, Int, F64)], labels: [Int], options: Options) -> F64 {
-  var inside = List.filled(labels.size, 0.0), degrees = copy inside, sizes = copy inside
+  var inside = List.filled(labels.size, Sum {}), degrees = copy inside, total = Sum {}
+  var sizes = List.filled(labels.size, 0.0)
   for label in labels { sizes[label] += 1.0 }
   for (a, b, weight) in edges {
-    degrees[labels[a]] += weight
-    degrees[labels[b]] += weight
-    if labels[a] == labels[b] { inside[labels[a]] += weight }
+    total.add(weight)
+    degrees[labels[a]].add(weight)
+    degrees[labels[b]].add(weight)
+    if labels[a] == labels[b] { inside[labels[a]].add(weight) }
   }
 
-  total = edges.sum(edge => edge.2)
-  var score = 0.0
+  var score = Sum {}
   for community, size in sizes {
-    score += match options.objective {
-      :modularity => inside[community] / total
-        - options.resolution * (degrees[community] / (2.0 * total)).powi(2)
-      :constant_potts => inside[community] - options.resolution * size * (size - 1.0) / 2.0
-    }
+    score.add(match options.objective {
+      :modularity => inside[community].value / total.value
+        - options.resolution * (degrees[community].value / (2.0 * total.value)).powi(2)
+      :constant_potts => inside[community].value - options.resolution * size * (size - 1.0) / 2.0
+    })
   }
 
-  score
+  score.value
 }
 
 // How far apart two scores may be through rounding alone.
