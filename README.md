@@ -27,7 +27,55 @@ di ed flo
 modularity 0.434
 ```
 
-demo/main.stet goes on to starting partitions and levels.
+demo/main.stet goes on to starting partitions, levels and tiers.
+
+## Types and subtypes
+Separate searches at two resolutions seldom nest. To find communities and the communities within
+each, give `find_tiers` a rising list of resolutions. It returns a tier for each.
+
+```stet
+import graphs/leiden { Graph, Options }
+
+fn main() {
+  var graph = Graph<Text>.new()
+  for (a, b, weight) in [
+    ("a", "b", 8.0), ("a", "c", 4.0), ("b", "c", 4.0), ("c", "d", 6.0),
+    ("d", "e", 4.0), ("d", "f", 4.0), ("e", "f", 8.0),
+  ] {
+    graph.add_edge(a, b, weight)
+  }
+
+  for tier in graph.find_tiers([1.0, 5.0], Options { objective: :constant_potts }) {
+    Console.print("resolution {tier.resolution}, score {tier.score()}")
+    for number, members in tier.communities() {
+      within = tier.summaries[number].parent.map(parent => ", within {parent}") else ""
+      Console.print("  {number}: {members.join(" ")}{within}")
+    }
+  }
+}
+```
+```text
+resolution 1, score 26
+  0: a b c
+  1: d e f
+resolution 5, score 6
+  0: a b, within 0
+  1: c, within 0
+  2: d, within 1
+  3: e f, within 1
+```
+
+An ordinary search at 5 would put c with d, across the two types. If you've already named some types,
+pass them as in `borders: [["c", "d"]]`, and no community will cross them.
+
+Tiers aren't levels:
+
+| | Levels | Tiers |
+|-|-|-|
+| What they are | The fragments that one search merged on the way to its answer | Answers, each sought within the communities of the one before |
+| Resolution | The same for all, and only the last level seeks the best score at it | One for each, which you choose |
+| How many | As many as the search needed, and none repeats | One for each resolution, even if it splits nothing |
+| Number 0 | The finest | The coarsest |
 
 ## Calls
 A node can be of any type that could be a Map's key and owns its data, so use Text and not Str.
@@ -39,6 +87,8 @@ Weights are positive and finite. Repeated edges add up, and self-loops are allow
 | `add_node(node)` | Adds a node that may have no edges. |
 | `find_communities(options, start)` | Returns a `Clustering`. Both arguments are optional. `start` is a list of communities to begin from, and a node that it leaves out begins alone. |
 | `find_communities_while(options, start, should_continue)` | The same, but asks before each pass, as in `_ => Clock.monotonic() < deadline`. |
+| `find_tiers(resolutions, options, start, borders)` | Returns a list of `Tier`s. Only `resolutions` is required, and the options' own resolution is ignored. `start` is for tier 0. `borders` is a list of groups that no community may cross, and the nodes that it leaves out form one more. |
+| `find_tiers_while(resolutions, options, start, borders, should_continue)` | The same, but asks before each pass, giving the `tier`, its `pass_count` and its `score`. After a no, that tier keeps what it has and the later ones repeat it. |
 | `score(communities, options)` | Scores any partition. |
 
 | On a `Clustering` | What it gives |
@@ -47,6 +97,17 @@ Weights are positive and finite. Repeated edges add up, and self-loops are allow
 | `level_count()`, `communities_at(level)`, `community_at(level, node)` | The nested levels. Level 0 is the finest, and the last is the answer. |
 | `score()`, `scores` | The answer's score, and the scores before the first pass and after each one. |
 | `has_converged` | False if you stopped the search early. |
+
+| On a `Tier` | What it gives |
+|-|-|
+| `resolution`, `communities()`, `community_of(node)` | Its resolution, and its communities as on a `Clustering`. |
+| `summaries[community]` | That community's `parent` in the tier before (none in tier 0), the `own_weight` of the edges inside it, and the `leaving_weight` of those that leave it. |
+| `score()`, `scores` | The whole graph's score at this resolution, and those before the tier's first pass and after each one. |
+| `has_converged` | False if you stopped this tier early. `tolerance` and `max_passes` apply to each tier separately. |
+
+A tiered search fails with an `InputError` for a bad tolerance, or an unknown or a repeated node in
+`start`, as any search does. It fails with a `TierError` for bad resolutions, bad borders or a start
+that crosses one.
 
 | Option | Default | Meaning |
 |-|-|-|
@@ -79,8 +140,11 @@ your own machine, run `stet build test/large_graphs.stet -o tmp/large && tmp/lar
 Scores are added up exactly, so with weights that are spread over hundreds of orders of magnitude, a
 search by modularity can take three times as long.
 
+A tier takes about as long as an ordinary search, however many communities or border groups there
+are. Two tiers of 100,000 nodes with 600,000 edges and clear communities take under half a second.
+
 ## What's proved
-Of every search, however many passes it ran and wherever your callback stopped it:
+Of every ordinary search, however many passes it ran and wherever your callback stopped it:
 - Every community, at every level, is connected through its own edges.
 - Each community lies wholly inside one at the next level, and no level repeats the one before.
 - Each node is in exactly one community at each level, and the lists agree with the lookups.
@@ -96,11 +160,24 @@ Of every search, however many passes it ran and wherever your callback stopped i
   repeated node.
 - It ends and doesn't panic, if the same is true of your callback and memory doesn't run out.
 
+Of every tiered search, wherever it was stopped:
+- There's one tier for each resolution, in order.
+- Every community is connected through its own edges, and lies wholly inside one border group and one
+  community of the tier before. That community is its `parent`.
+- Each node is in exactly one community of each tier, and the lists agree with the lookups.
+- A tier's `score()` is that of its communities in the whole graph, and a later tier's first score is
+  that of the tier before, at the new resolution. A later tier with no passes repeats the one before.
+- A tier's scores never fall, which is checked on every pass as above.
+- It's refused just when the resolutions or the tolerance are bad, `start` or `borders` has an unknown
+  or a repeated node, or `start` crosses a border. Which fault and place it names is only tested.
+- It ends and doesn't panic, on the same terms as above.
+
 Also:
 - `add_edge` records just the edge that it was given, or fails and changes nothing. It fails just
   when the weight is bad or the new ends would exceed the limit on nodes.
 - No index, sum or conversion in the package can fail, unless you ask for a level that doesn't exist.
-- The compiler checks that `find_communities` reads no clock, outside randomness or other port.
+- The compiler checks that `find_communities` and `find_tiers` read no clock, outside randomness or
+  other port.
 
 The proofs are checked for nodes that are Int or Text. That `Graph.score` of the returned lists gives
 `score()` again is checked for Text alone. They rely on the claims of Stet's own union-find, Set and
@@ -122,8 +199,17 @@ doesn't use the claims that prove that they do.
   the karate club's best partition, the cliques of a ring, and groups that were planted among 100,000
   nodes.
 - The search stops when `tolerance`, `max_passes` or your callback says to, and no sooner.
-- The same input and seed give the same answer. Six answers are recorded, down to the bits of their
-  scores, and both plain and optimized builds have to repeat them.
+- The same input and seed give the same answer. Six answers and one list of tiers are recorded, down
+  to the bits of their scores, and both plain and optimized builds have to repeat them.
+- A tier splits a community only if its parts score at least as much as it would whole. This is tested
+  for each community against exact arithmetic, on graphs of up to 24 nodes with weights from the
+  smallest float to the largest. It allows for rounding of 10^-12 of the weight that the split cuts.
+- On small generated graphs: without borders, tier 0 is an ordinary search; more resolutions don't change the
+  earlier tiers; the summaries' weights are right; and the callback is asked just when it should be.
+- Tiers are good ones, and the proofs would allow tiers that split nothing. The tests expect the best
+  tiers of small graphs for 100 seeds, and 2,500 types with their 10,000 subtypes.
+- A tier's pass takes at most six times as long as an ordinary one, on six shapes of 100,000 nodes,
+  with one border group and with 20,000.
 - A pass takes roughly linear time. It's timed on six shapes, at three sizes up to 130,000 nodes, with
   three sets of options, and may take about three times as long as the slowest that was measured.
 - A program can add the package and be released, with its own callback and six types of node. That's

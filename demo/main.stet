@@ -43,4 +43,9 @@ fn main() {
   Console.print("At a lower resolution, the levels from finest to coarsest are:")
   coarse = graph.find_communities(Options { resolution: 0.2, seed: 1 })
   for level in 0..coarse.level_count() { Console.print("  {listed(coarse.communities_at(level))}") }
+
+  Console.print("Tiers nest too, and each has a resolution of its own:")
+  for tier in graph.find_tiers([0.2, 1.0, 5.0], Options { seed: 1 }) {
+    Console.print("  {tier.resolution}: {listed(tier.communities())}")
+  }
 }

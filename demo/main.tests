@@ -14,5 +14,9 @@ test "the demo suggests four modules, which pair up at a lower resolution" {
     At a lower resolution, the levels from finest to coarsest are:
       cart checkout prices | payment refunds ledger | login sessions passwords | mail templates
       cart checkout prices payment refunds ledger | login sessions passwords mail templates
+    Tiers nest too, and each has a resolution of its own:
+      0.2: cart checkout prices payment refunds ledger | login sessions passwords mail templates
+      1: cart checkout prices | payment refunds ledger | login sessions passwords | mail templates
+      5: cart prices | checkout | payment | refunds | ledger | login sessions | passwords | mail templates
     """
 }
