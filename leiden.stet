@@ -410,7 +410,10 @@ fn members_of<Node: Key + Copy + Owned>(
 
   var communities = List.filled(partition.count, List<Node>())
   for number in 0..nodes.size {
+    // There's a list for each community.
     invariant communities.size == partition.count
+
+    // No node is listed twice, or in the wrong place.
     invariant lists_known_nodes_once(communities, nodes)
     invariant every community, members in communities {
       every node in members {
@@ -418,6 +421,7 @@ fn members_of<Node: Key + Copy + Owned>(
       }
     }
 
+    // And none so far is missing.
     invariant every done in 0..number {
       communities[partition.labels[done]].has(nodes.key_at(done))
     }
