@@ -1,13 +1,14 @@
 # Notes
 
 ## Open questions about the spec
-None.
+- May folding leave a community's parts scoring less than it would whole? The ticket lets folding
+  lower the score, but doesn't lift rule 8, so rule 8 is kept: such a community stays whole.
 
 ## Rules that must always hold
 1. Every community that I get back is connected through its own edges, at every level, even if I
    stop the run early.
 2. No pass lowers my score, apart from rounding, so the answer is never worse than my starting
-   partition.
+   partition, unless I ask for folding.
 3. Each community lies wholly inside one community at the next coarser level.
 4. Each of my nodes is in exactly one community at each level.
 5. The same input and seed give me the same answer.
@@ -19,6 +20,9 @@ None.
    finer tier's resolution, apart from rounding.
 9. Each of my nodes is in exactly one community of each tier, and the same input and seed give the
    same tiers.
+10. Folding never parts two nodes that the tier's passes put together.
+11. A tier's own score and weights are those of the communities that I get.
+12. Without a least size, nothing is folded, and no time is spent on folding.
 
 ## Other rules that a user would notice
 - A pass is one whole Leiden iteration: local moving, refinement and aggregation, repeated on ever
@@ -54,7 +58,7 @@ Of a tiered search:
   ignored, even if it's a bad one.
 - There's at least one resolution. Each is finite, at least 0, and higher than the one before.
   Otherwise the call is refused, naming the first bad position, or saying that the list is empty.
-- Without borders, tier 0 has exactly the communities and scores of an ordinary search.
+- Without borders or folding, tier 0 has exactly the communities and scores of an ordinary search.
 - Each later tier splits the communities of the one before, seeking the best score at its own
   resolution. One that splits none is still reported. Its first score is that of the tier before, at
   the new resolution.
@@ -76,3 +80,23 @@ Of a tiered search:
 - Each community has its parent's number (none in tier 0), the weight of its own edges and that of
   the edges that leave it. Those are running sums in the caller's units, in which a self-loop counts
   once. One that's too large for a float is infinity.
+
+Of folding:
+- A tiered search takes a least size, counted in nodes. A community with fewer is tiny. The default is
+  1, and neither 0 nor 1 folds anything. It may be larger than the graph. A negative one is the
+  caller's mistake, like a negative limit on passes.
+- When a tier's passes end, even early, its tiny communities are folded one at a time. A tier that ran
+  no pass isn't folded. A pass that was dropped, or changed nothing, still ran.
+- The smallest goes first. In a tie, it's the one whose first node was added earliest.
+- It joins the neighbor with which it shares the most edge weight in total. In a tie, it joins the
+  smaller, and then the one whose first node was added earliest.
+- By rule 7, a neighbor has to be in the same border group, and have the same parent.
+- Totals are compared exactly, so neither the order of the edges nor an overflow makes or breaks a
+  tie. Ten edges of 0.1 outweigh one of 1, since the float 0.1 is a little over a tenth.
+- Sizes and weights are those after the folds so far. A joined community that's still tiny is folded
+  in its turn, and one with nowhere to go stays as it is.
+- Folding isn't a pass, and may lower the score, even below the start's. The callback isn't asked
+  about it. A tier's `scores` and `has_converged` stay as its passes left them. Its `score()`,
+  numbering, lookups, parents and weights describe the folded communities, and the next tier begins
+  from those.
+- Folding is quick on large graphs, whatever the least size.
