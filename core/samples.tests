@@ -175,3 +175,32 @@ pub fn is_nested(finer: [u32], coarser: [u32]) -> Bool {
 
   true
 }
+
+// Folds one community at a time, and works out every size and weight afresh, in exact arithmetic.
+// Nodes with different `groups` are never joined. Each node ends up labeled by its community's
+// first node.
+pub fn Sample.folded(self, start: [u32], groups: [u32], least_size: Size) -> List<u32> {
+  var labels = start.map(label => u32(start.find(label) else panic("it's in the list")))
+  loop {
+    var totals = Map<(u32, u32), Integer>()
+    for edge in @edges {
+      (a, b) = (labels[edge.a], labels[edge.b])
+      if a == b or groups[edge.a] != groups[edge.b] { continue }
+      for pair in [(a, b), (b, a)] {
+        if size_of(pair.0, labels) >= least_size { continue }
+        totals[pair] = (totals.get(pair) else whole(0.0)).add(whole(edge.weight))
+      }
+    }
+
+    pairs = totals.keys()
+    (tiny, _) = pairs.min_by(pair => (size_of(pair.0, labels), pair.0)) else return labels
+    choices = pairs.filter(pair => pair.0 == tiny)
+    heaviest =
+      choices.filter(pair => choices.all(other => totals[pair].compare(totals[other]) >= 0))
+    (_, chosen) =
+      heaviest.min_by(pair => (size_of(pair.1, labels), pair.1)) else panic("it has one")
+    labels = labels.map(label => if [tiny, chosen].has(label) { min(tiny, chosen) } else { label })
+  }
+}
+
+fn size_of(community: u32, labels: [u32]) -> Size { labels.count(label => label == community) }
