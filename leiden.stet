@@ -15,7 +15,7 @@ import ./core/partition { Partition, same_groups_are_equal }
 import ./core/scoring { Scoring }
 import ./core/search { Outcome, never_fall, search }
 import ./core/summary
-import ./core/tiered_search { TierOutcome, are_tiers, search_tiers }
+import ./core/tiered_search { TierOutcome, are_tiers, is_folded, search_tiers }
 
 pub type GraphError = bad_weight(F64) | too_many_nodes
 

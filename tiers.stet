@@ -36,12 +36,16 @@ TierError is Shown {
 //
 // No community has nodes from two of the groups in `borders`. The nodes that aren't listed there
 // form one more group.
+//
+// After a tier's passes, each community of fewer than `least_size` nodes is folded into a neighbor,
+// if it has one in the same group and with the same parent. That may lower the score.
 pub fn Graph.find_tiers(
   self,
   resolutions: [F64],
   options: Options = Options {},
   start: [List<Node>] = [],
   borders: [List<Node>] = [],
+  least_size: Size = 1,
 ) -> List<Tier<Node>> fails InputError | TierError uses nothing {
   claim terminates
   claim never panics
@@ -52,24 +56,26 @@ pub fn Graph.find_tiers(
       and are_tiers(result.map(tier => tier.outcome()), @edges, @groups_of(borders))
   }
 
-  // A tier's last score is its own, and its first is that of the tier before.
+  // A tier's score is its own, and its last unless it was folded. Its first is the tier before's.
   claim if succeeds {
     every at, tier in result {
       scorer = Scoring.new(@nodes.size, @edges, options.objective, resolutions[at])
       identical(tier.resolution, resolutions[at])
         and identical(tier.score(), scorer.score(@edges, tier.partition))
+        and (is_folded(least_size, tier.scores)
+          or identical(tier.score(), tier.scores[tier.scores.size - 1]))
         and (at == 0 or identical(tier.scores[0], scorer.score(@edges, result[at - 1].partition)))
     }
   }
 
-  @find_tiers_while(resolutions, options, start, borders, _ => true)
+  @find_tiers_while(resolutions, options, start, borders, _ => true, least_size)
 }
 
 // How far a tiered search has got. The passes and the score are those of this tier.
 pub data TierProgress { tier: Size, pass_count: Size, score: F64 }
 
 // The same as `find_tiers`, but it asks `should_continue` before each pass, until that says no.
-// Then the tier keeps what it has, and the later ones repeat it.
+// Then the tier keeps what it has, which is folded if it ran a pass, and the later ones repeat it.
 pub fn Graph.find_tiers_while(
   self,
   resolutions: [F64],
@@ -77,6 +83,7 @@ pub fn Graph.find_tiers_while(
   start: [List<Node>] = [],
   borders: [List<Node>] = [],
   should_continue: fn(TierProgress) -> Bool,
+  least_size: Size = 1,
 ) -> List<Tier<Node>> fails InputError | TierError {
   claim succeeds == @is_good_tier_input(resolutions, options, start, borders)
   claim if succeeds {
@@ -85,12 +92,14 @@ pub fn Graph.find_tiers_while(
       and are_tiers(result.map(tier => tier.outcome()), @edges, @groups_of(borders))
   }
 
-  // A tier's last score is its own, and its first is that of the tier before.
+  // A tier's score is its own, and its last unless it was folded. Its first is the tier before's.
   claim if succeeds {
     every at, tier in result {
       scorer = Scoring.new(@nodes.size, @edges, options.objective, resolutions[at])
       identical(tier.resolution, resolutions[at])
         and identical(tier.score(), scorer.score(@edges, tier.partition))
+        and (is_folded(least_size, tier.scores)
+          or identical(tier.score(), tier.scores[tier.scores.size - 1]))
         and (at == 0 or identical(tier.scores[0], scorer.score(@edges, result[at - 1].partition)))
     }
   }
@@ -113,6 +122,7 @@ pub fn Graph.find_tiers_while(
     first,
     options.seed,
     options.tolerance,
+    least_size,
     (tier, scores) => {
       pass_count = scores.size - 1
       if pass_count == options.max_passes or not may_continue { return false }
@@ -123,8 +133,8 @@ pub fn Graph.find_tiers_while(
 
   nodes = Frozen.of(@nodes)
   tiers = outcomes.map(outcome => {
-    TierOutcome { resolution, partition, summaries, scores, has_converged } = outcome
-    Tier { nodes, partition, resolution, summaries, scores, has_converged }
+    TierOutcome { resolution, partition, summaries, score, scores, has_converged } = outcome
+    Tier { nodes, partition, own_score: score, resolution, summaries, scores, has_converged }
   })
 
   // So all that's known of the outcomes is known of the tiers.
@@ -231,10 +241,12 @@ pub type Tier<Node: Key + Copy + Owned> {
   // All the tiers of a search share one copy.
   nodes: Frozen<Set<Node>>,
   partition: Partition,
+  own_score: F64,
   pub readonly resolution: F64,
   // One for each community.
   pub readonly summaries: List<Summary>,
   // The whole graph's score at this resolution, before the tier's first pass and after each one.
+  // Folding isn't a pass.
   pub readonly scores: List<F64>,
   // False if the tier was stopped early.
   pub readonly has_converged: Bool,
@@ -246,12 +258,14 @@ spec fn Tier.outcome(self) -> TierOutcome {
     resolution: @resolution,
     partition: @partition,
     summaries: @summaries,
+    score: @own_score,
     scores: @scores,
     has_converged: @has_converged,
   }
 }
 
-pub fn Tier.score(self) -> F64 { @scores[@scores.size - 1] }
+// The score of `communities()`, which folding can leave below the last of `scores`.
+pub fn Tier.score(self) -> F64 { @own_score }
 
 // Each community's nodes, in the order that they were added to the graph.
 pub fn Tier.communities(self) -> List<List<Node>> {

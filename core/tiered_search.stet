@@ -5,6 +5,7 @@ import ./connectivity {
   are_connected, connected_pieces, inner_edges, lies_inside, pieces_are_unique, stays_inside,
 }
 import ./edge { Edge, are_among }
+import ./folding { fold_tiny }
 import ./partition { Partition }
 import ./scoring { Objective, Scoring }
 import ./search { never_fall, search }
@@ -14,6 +15,8 @@ pub data TierOutcome {
   resolution: F64,
   partition: Partition,
   summaries: List<Summary>,
+  // The score of `partition`, which folding can leave below the last of `scores`.
+  score: F64,
   // The score before the first pass, and after each one.
   scores: List<F64>,
   has_converged: Bool,
@@ -29,6 +32,7 @@ pub fn search_tiers(
   start: Partition,
   seed: Int,
   tolerance: F64,
+  least_size: Size,
   should_continue: fn(Size, [F64]) -> Bool,
 ) -> List<TierOutcome> {
   proved require are_among(edges, start.labels.size) and groups.size == start.labels.size
@@ -38,11 +42,13 @@ pub fn search_tiers(
   claim every tier in result { tier.partition.labels.size == groups.size }
   claim are_tiers(result, edges, groups)
 
-  // A tier's last score is its own, and its first is that of the tier before.
+  // A tier's score is its own, and its last unless it was folded. Its first is the tier before's.
   claim every at, tier in result {
     scoring = Scoring.new(groups.size, edges, objective, resolutions[at])
     identical(tier.resolution, resolutions[at])
-      and identical(tier.scores[tier.scores.size - 1], scoring.score(edges, tier.partition))
+      and identical(tier.score, scoring.score(edges, tier.partition))
+      and (is_folded(least_size, tier.scores)
+        or identical(tier.score, tier.scores[tier.scores.size - 1]))
       and (at == 0 or identical(tier.scores[0], scoring.score(edges, result[at - 1].partition)))
   }
 
@@ -53,14 +59,16 @@ pub fn search_tiers(
     invariant every at, done in tiers {
       scoring = Scoring.new(groups.size, edges, objective, resolutions[at])
       identical(done.resolution, resolutions[at])
-        and identical(done.scores[done.scores.size - 1], scoring.score(edges, done.partition))
+        and identical(done.score, scoring.score(edges, done.partition))
+        and (is_folded(least_size, done.scores)
+          or identical(done.score, done.scores[done.scores.size - 1]))
         and (at == 0 or identical(done.scores[0], scoring.score(edges, tiers[at - 1].partition)))
     }
 
     is_later = tier > 0
     prove if is_later { tiers[tier - 1].is_sound(edges, groups) }
     first = if is_later { tiers[tier - 1].partition } else { start }
-    (partition, scores, has_converged) = search_within(
+    (partition, score, scores, has_converged) = search_within(
       edges,
       if is_later { first.labels[..] } else { groups },
       Scoring.new(groups.size, edges, objective, resolution),
@@ -68,11 +76,12 @@ pub fn search_tiers(
       should_split: is_later,
       seed,
       tolerance,
+      least_size,
       so_far => should_continue(tier, so_far),
     )
 
     summaries = summarize(edges, partition, if is_later { first } else { none })
-    next = TierOutcome { resolution, partition, summaries, scores, has_converged }
+    next = TierOutcome { resolution, partition, summaries, score, scores, has_converged }
 
     // An importer's release searches for this proof afresh, and these steps keep that short.
     prove if is_later { next.divides(first) }
@@ -108,7 +117,12 @@ pub spec fn TierOutcome.divides(self, coarser: Partition) -> Bool {
     and (@scores.size > 1 or @partition == coarser)
 }
 
-// Returns the answer, its scores and whether it converged.
+// A least size of 0 or 1 folds nothing, and nor does a tier that ran no pass.
+pub spec fn is_folded(least_size: Size, scores: [F64]) -> Bool {
+  least_size > 1 and scores.size > 1
+}
+
+// Returns the folded answer, its score, the scores by pass and whether those converged.
 fn search_within(
   edges: [Edge],
   groups: [u32],
@@ -117,17 +131,19 @@ fn search_within(
   should_split: Bool,
   seed: Int,
   tolerance: F64,
+  least_size: Size,
   should_continue: fn([F64]) -> Bool,
-) -> (Partition, List<F64>, Bool) {
+) -> (Partition, F64, List<F64>, Bool) {
   proved require are_among(edges, groups.size) and scoring.masses.size == groups.size
   proved require start.labels.size == groups.size and tolerance >= 0.0
   proved require if should_split { groups == start.labels and are_connected(edges, groups) }
   claim are_connected(edges, result.0.labels) and lies_inside(result.0.labels, groups)
-  claim result.1.size > 0
-  claim never_fall(result.1)
-  claim identical(result.1[result.1.size - 1], scoring.score(edges, result.0))
+  claim result.2.size > 0
+  claim never_fall(result.2)
+  claim identical(result.1, scoring.score(edges, result.0))
+  claim is_folded(least_size, result.2) or identical(result.1, result.2[result.2.size - 1])
   claim if should_split {
-    identical(result.1[0], scoring.score(edges, start)) and (result.1.size > 1 or result.0 == start)
+    identical(result.2[0], scoring.score(edges, start)) and (result.2.size > 1 or result.0 == start)
   }
 
   usable = inner_edges(edges, groups)
@@ -139,5 +155,11 @@ fn search_within(
     pieces_are_unique(connected_pieces(usable, start), start, start.labels, usable)
   }
 
-  (answer, outcome.scores, outcome.has_converged)
+  pass_count = outcome.scores.size - 1
+  if least_size <= 1 or pass_count == 0 {
+    return (answer, outcome.scores[pass_count], outcome.scores, outcome.has_converged)
+  }
+
+  folded = fold_tiny(usable, answer, least_size)
+  (folded, scoring.score(edges, folded), outcome.scores, outcome.has_converged)
 }

@@ -2,7 +2,7 @@
 
 import leiden { Graph, Options, Place, Summary, Tier, TierProgress }
 
-fn graph_of(edges: [(Text, Text, F64)]) -> Graph<Text> {
+pub fn graph_of(edges: [(Text, Text, F64)]) -> Graph<Text> {
   var graph = Graph<Text>.new()
   for (a, b, weight) in edges { graph.add_edge(a, b, weight) }
   graph
@@ -21,10 +21,10 @@ fn triangles() -> Graph<Text> {
   ])
 }
 
-fn potts(seed: Int) -> Options { Options { objective: :constant_potts, seed } }
+pub fn potts(seed: Int) -> Options { Options { objective: :constant_potts, seed } }
 
 // Writes each tier as in "ab c d ef".
-fn written(tiers: [Tier<Text>]) -> List<Text> {
+pub fn written(tiers: [Tier<Text>]) -> List<Text> {
   tiers.map(tier => tier.communities().map(nodes => nodes.join("")).join(" "))
 }
 
@@ -151,7 +151,7 @@ test "each community has a parent, and the weights of its own edges and of those
   expect weights_in(tiers[2]) == [(8.0, 8.0), (0.0, 14.0), (0.0, 14.0), (8.0, 8.0)]
 }
 
-fn weights_in(tier: Tier<Text>) -> List<(F64, F64)> {
+pub fn weights_in(tier: Tier<Text>) -> List<(F64, F64)> {
   tier.summaries.map(summary => (summary.own_weight, summary.leaving_weight))
 }
 
