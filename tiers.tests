@@ -37,10 +37,12 @@ fn borders_of(groups: [u32]) -> List<List<Text>> {
   borders
 }
 
-fn tiers_of(drawn: Sample, seed: Int, stop: Stop) -> List<Tier<Text>> {
+fn tiers_of(drawn: Sample, seed: Int, stop: Stop, least_size: Size = 1) -> List<Tier<Text>> {
   (options, borders) = (options_of(drawn, seed, stop), borders_of(groups_in(drawn, seed)))
-  graph_of(drawn).find_tiers(resolutions_of(drawn), options, start_of(drawn), borders)
+  graph_of(drawn).find_tiers(resolutions_of(drawn), options, start_of(drawn), borders, least_size)
 }
+
+fn least_size_for(seed: Int) -> Size { [2, 3, 4, 7, 100][seed.floor_mod(5)] }
 
 // Checks that the lists hold each node once, and agree with the lookup. Returns the lookup's
 // labels.
@@ -61,7 +63,8 @@ test "tiers are connected, nest and keep to the borders, however early they stop
   stop: Stop,
 ) {
   drawn = sample_with(weights, seed)
-  tiers = tiers_of(drawn, seed, stop).map(tier => labels_in(tier, drawn))
+  tiers =
+    tiers_of(drawn, seed, stop, each(1, least_size_for(seed))).map(tier => labels_in(tier, drawn))
   expect tiers.all(
     labels => drawn.is_connected(labels) and is_nested(labels, groups_in(drawn, seed))
   )
@@ -98,7 +101,7 @@ test "no community would score more whole than split, in exact arithmetic" (
   weights: Weights,
 ) {
   drawn = sample_with(weights, seed)
-  tiers = tiers_of(drawn, seed, each(:after_one_pass, :when_done))
+  tiers = tiers_of(drawn, seed, each(:after_one_pass, :when_done), each(1, least_size_for(seed)))
   for at in 1..tiers.size {
     (parents, parts) = (labels_in(tiers[at - 1], drawn), labels_in(tiers[at], drawn))
     if parts == parents { continue }
@@ -128,9 +131,10 @@ test "the same input gives the same tiers, whatever resolutions follow them" (se
   resolutions = resolutions_of(drawn)
   fewer = resolutions[..1 + seed.floor_mod(resolutions.size)]
   options = options_of(drawn, seed, :when_done)
-  tiers = tiers_of(drawn, seed, :when_done)
+  least_size = each(1, least_size_for(seed))
+  tiers = tiers_of(drawn, seed, :when_done, least_size)
   borders = borders_of(groups_in(drawn, seed))
-  for at, tier in graph_of(drawn).find_tiers(fewer, options, start_of(drawn), borders) {
+  for at, tier in graph_of(drawn).find_tiers(fewer, options, start_of(drawn), borders, least_size) {
     expect tier.communities() == tiers[at].communities() and tier.scores == tiers[at].scores
   }
 }
@@ -184,7 +188,8 @@ test "a tiered search's failures say what was wrong" {
 test "the callback is asked before each pass, until its first no" (seed: Int, stop: Stop) {
   drawn = sample(seed)
   var expected = List<TierProgress>(), seen = List<TierProgress>()
-  unstopped = tiers_of(drawn, seed, stop)
+  least_size = each(1, least_size_for(seed))
+  unstopped = tiers_of(drawn, seed, stop, least_size)
   for tier, found in unstopped {
     for pass_count in 0..found.scores.size - 1 {
       expected.push(TierProgress { tier, pass_count, score: found.scores[pass_count] })
@@ -204,6 +209,7 @@ test "the callback is asked before each pass, until its first no" (seed: Int, st
       seen.push(progress)
       seen.size != yes_count + 1
     },
+    least_size,
   )
 
   expect seen == expected.first_items(yes_count + 1) and tiers.size == unstopped.size
@@ -222,7 +228,7 @@ test "the callback is asked before each pass, until its first no" (seed: Int, st
 
 test "a summary describes its community" (seed: Int, weights: Weights, stop: Stop) {
   drawn = sample_with(weights, seed)
-  tiers = tiers_of(drawn, seed, stop)
+  tiers = tiers_of(drawn, seed, stop, each(1, least_size_for(seed)))
   for at, tier in tiers {
     communities = tier.communities()
     expect tier.summaries.size == communities.size
