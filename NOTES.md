@@ -2,7 +2,8 @@
 
 ## Open questions about the spec
 - May folding leave a community's parts scoring less than it would whole? The ticket lets folding
-  lower the score, but doesn't lift rule 8, so rule 8 is kept: such a community stays whole.
+  lower the score, but doesn't lift rule 8, so rule 8 is kept: such a community stays whole. It
+  takes a pass that leaves two parts that would gain by merging, and no graph is known to cause it.
 
 ## Rules that must always hold
 1. Every community that I get back is connected through its own edges, at every level, even if I

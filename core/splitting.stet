@@ -11,7 +11,24 @@ pub fn split_where_better(network: Network, communities: Partition, parts: Parti
   proved require parts.labels.size == network.node_count()
   claim result.labels.size == network.node_count()
 
-  gains = gains_of_rejoining(network, communities, parts)
+  gains = gains_of_rejoining(network, communities, parts, doubt: 0.0)
+  rejoined(communities, parts, gains.map(gain => gain >= 0.0))
+}
+
+// The same, but a community only stays whole if the split would lose more than rounding.
+pub fn split_unless_worse(network: Network, communities: Partition, parts: Partition) -> Partition {
+  proved require communities.labels.size == network.node_count()
+  proved require parts.labels.size == network.node_count()
+  claim result.labels.size == network.node_count()
+
+  gains = gains_of_rejoining(network, communities, parts, doubt: 1e-12)
+  rejoined(communities, parts, gains.map(gain => gain > 0.0))
+}
+
+fn rejoined(communities: Partition, parts: Partition, stays_whole: [Bool]) -> Partition {
+  proved require communities.labels.size == parts.labels.size
+  proved require stays_whole.size == communities.count
+  claim result.labels.size == parts.labels.size
 
   // A community that stays whole takes the label of any one of its parts.
   var whole_labels = List.filled(communities.count, u32(0))
@@ -19,15 +36,21 @@ pub fn split_where_better(network: Network, communities: Partition, parts: Parti
 
   var labels = copy parts.labels
   for node, community in communities.labels {
-    if gains[community] >= 0.0 { labels[node] = whole_labels[community] }
+    if stays_whole[community] { labels[node] = whole_labels[community] }
   }
 
   Partition.of(labels)
 }
 
 // What each community would gain if its parts were merged, one at a time. This leaves out whatever
-// is inside a part, so a heavy edge there can't swamp the comparison.
-fn gains_of_rejoining(network: Network, communities: Partition, parts: Partition) -> List<F64> {
+// is inside a part, so a heavy edge there can't swamp the comparison. `doubt` is a share of the
+// weight between the parts that's left out too.
+fn gains_of_rejoining(
+  network: Network,
+  communities: Partition,
+  parts: Partition,
+  doubt: F64,
+) -> List<F64> {
   proved require communities.labels.size == network.node_count()
   proved require parts.labels.size == network.node_count()
   claim result.size == communities.count
@@ -44,7 +67,7 @@ fn gains_of_rejoining(network: Network, communities: Partition, parts: Partition
       }
     }
 
-    gains[community] += network.gain(weight, mass, merged_masses[community])
+    gains[community] += network.gain(weight * (1.0 - doubt), mass, merged_masses[community])
     merged_masses[community] += mass
   }
 

@@ -6,9 +6,11 @@ import ./connectivity {
 }
 import ./edge { Edge, are_among }
 import ./folding { fold_tiny }
+import ./network { Network }
 import ./partition { Partition }
 import ./scoring { Objective, Scoring }
 import ./search { never_fall, search }
+import ./splitting { split_unless_worse }
 import ./summary { Summary, has_parents, summarize }
 
 pub data TierOutcome {
@@ -160,6 +162,24 @@ fn search_within(
     return (answer, outcome.scores[pass_count], outcome.scores, outcome.has_converged)
   }
 
-  folded = fold_tiny(usable, answer, least_size)
+  folded = fold_tier(usable, scoring, answer, if should_split { start } else { none }, least_size)
   (folded, scoring.score(edges, folded), outcome.scores, outcome.has_converged)
+}
+
+fn fold_tier(
+  usable: [Edge],
+  scoring: Scoring,
+  unfolded: Partition,
+  parents: read Partition?,
+  least_size: Size,
+) -> Partition {
+  folded = fold_tiny(usable, unfolded, least_size)
+
+  // A pass nearly always leaves no two parts that would gain by merging, and folding keeps that so.
+  // But if it did leave two, a fold could undo the part of the split that paid for them.
+  if parents is some(coarser) and folded.count < unfolded.count {
+    split_unless_worse(Network.of(usable, scoring), coarser, folded)
+  } else {
+    folded
+  }
 }

@@ -40,3 +40,23 @@ test "each tier is what its passes left, folded as the slow model does" (seed: I
     (before, fences) = (tier.partition, tier.partition.labels)
   }
 }
+
+// Folds {0 1} {2 3} {4}, whose one parent is a path. Once 4 has joined {2 3}, the edge between the
+// two parts has to pay for six pairs.
+fn folded_path(middle_weight: F64, resolution: F64) -> List<u32> {
+  weights = [9.0, middle_weight, 9.0, 0.01]
+  edges = List.filled_by(4, at => Edge { a: u32(at), b: u32(at + 1), weight: weights[at] })
+  scoring = Scoring.new(5, edges, :constant_potts, resolution)
+  (parts, parent) = (Partition.of([0, 0, 1, 1, 2]), Partition.of([0, 0, 0, 0, 0]))
+  expect scoring.score(edges, parts) > scoring.score(edges, parent)
+  fold_tier(edges, scoring, parts, parent, 2).labels
+}
+
+test "a parent stays whole if folding would leave its parts scoring less" {
+  expect folded_path(6.001, 1.0) == [0, 0, 0, 0, 0]
+}
+
+test "folded parts that tie with their parent stay apart, even after rounding" {
+  expect folded_path(6.0, 1.0) == [0, 0, 1, 1, 1]
+  expect folded_path(1.8, 0.3) == [0, 0, 1, 1, 1]
+}
