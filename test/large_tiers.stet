@@ -1,7 +1,7 @@
 // Checks the tiers of large graphs, and times them against ordinary searches. An argument sets the
 // number of nodes in the generated shapes.
 
-import leiden { Graph, Options, Tier }
+import leiden { Graph, Objective, Options, Tier }
 import ./support/shapes { Shape, as_lists, edges_of, with_varied_weights }
 import ./support/textbook { rounding, textbook_score }
 
@@ -9,6 +9,9 @@ import graph { UnionFind }
 
 // A tiered search may take this many times as long as ordinary ones with as many passes.
 const max_ratio = 6.0
+
+// Two folded tiers may take as long as this many ordinary passes, and a second more.
+const max_folding_passes = 12
 
 // A busy machine can hold up any one run.
 const attempts = 5
@@ -79,7 +82,7 @@ fn check_types_and_subtypes() {
   }
 }
 
-fn check_tier(tier: Tier<Int>, coarser: [Int], edges: [(Int, Int, F64)]) {
+fn check_tier(tier: Tier<Int>, coarser: [Int], edges: [(Int, Int, F64)], objective: Objective) {
   labels = labels_in(tier, coarser.size)
   communities = tier.communities()
   var pieces = UnionFind.new(), piece_count = labels.size
@@ -92,7 +95,7 @@ fn check_tier(tier: Tier<Int>, coarser: [Int], edges: [(Int, Int, F64)]) {
     fail Broken { rule: "a community lies inside its group and its parent" }
   }
 
-  options = Options { resolution: tier.resolution }
+  options = Options { objective, resolution: tier.resolution }
   if not tier.score().is_near(textbook_score(edges, labels, options), rounding(edges, options)) {
     fail Broken { rule: "the score is that of the whole graph" }
   }
@@ -113,7 +116,59 @@ fn check_shape(shape: Shape, node_count: Int) {
       Options { max_passes: 2 },
       as_lists(groups),
     ) {
-      check_tier(tier, coarser, edges)
+      check_tier(tier, coarser, edges, :modularity)
+      coarser = labels_in(tier, node_count)
+    }
+  }
+}
+
+// The passes leave every node of this path alone, so folding does all the work.
+fn check_folded_path() {
+  node_count = 200_000
+  network = graph_of(List.filled_by(node_count - 1, node => (node, node + 1, 1.0)), node_count)
+  for (least_size, score) in [(2, -100_000.0), (node_count, -39_999_600_001.0)] {
+    began = Clock.monotonic()
+    tier = network.find_tiers([2.0], Options { objective: :constant_potts }, [], [], least_size)[0]
+    took = Clock.monotonic() - began
+    Console.print("a path folded to {least_size}: {took.ms()} ms")
+
+    if took > 3s { fail Broken { rule: "folding is quick" } }
+    if labels_in(tier, node_count) != List.filled_by(node_count, node => node / least_size) {
+      fail Broken { rule: "a path is folded in order" }
+    }
+
+    if tier.score() != score or tier.scores.last() != 0.0 {
+      fail Broken { rule: "a folded path's scores are right" }
+    }
+  }
+}
+
+// Every shape is connected, so a tiny community has somewhere to go unless it's the only one. The
+// resolutions are so high that the passes leave most nodes alone.
+fn check_folded_shape(shape: Shape, node_count: Int) {
+  edges = with_varied_weights(edges_of(shape, node_count))
+  network = graph_of(edges, node_count)
+  options = Options { objective: :constant_potts, max_passes: 1 }
+  began = Clock.monotonic()
+  _ = network.find_communities(Options { max_passes: 1 })
+  one_pass = Clock.monotonic() - began
+
+  for least_size in [10, node_count + 1] {
+    between = Clock.monotonic()
+    tiers = network.find_tiers([100.0, 1e9], options, least_size: least_size)
+    took = Clock.monotonic() - between
+    Console.print(
+      "{shape} folded to {least_size}: two tiers in {took.ms()} ms, and an ordinary pass in {one_pass.ms()}"
+    )
+    if took > one_pass * max_folding_passes + 1s { fail Broken { rule: "folding is quick" } }
+
+    var coarser = List.filled(node_count, 0)
+    for tier in tiers {
+      check_tier(tier, coarser, edges, options.objective)
+      if tier.communities().any(nodes => nodes.size < min(least_size, node_count)) {
+        fail Broken { rule: "no tiny community is left" }
+      }
+
       coarser = labels_in(tier, node_count)
     }
   }
@@ -128,4 +183,6 @@ fn main() {
 
   check_types_and_subtypes()
   for shape in Shape.all { check_shape(shape, node_count) }
+  check_folded_path()
+  for shape in Shape.all { check_folded_shape(shape, node_count) }
 }
