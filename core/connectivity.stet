@@ -130,22 +130,28 @@ pub proof fn pieces_are_unique(
     are_pieces_of(second.labels, proposal, edges)
   claim first == second
 
-  pieces_lie_inside(first.labels, second.labels, proposal, edges)
-  pieces_lie_inside(second.labels, first.labels, proposal, edges)
+  stays_in_one_piece(first.labels, second.labels, proposal, edges)
+  stays_in_one_piece(second.labels, first.labels, proposal, edges)
   same_groups_are_equal(first, second)
 }
 
-proof fn pieces_lie_inside(first: List<u32>, second: List<u32>, proposal: [u32], edges: [Edge]) {
-  require are_pieces_of(first, proposal, edges), are_pieces_of(second, proposal, edges)
-  require first.size <= max_nodes
-  claim lies_inside(first, second)
+// Splitting a proposal into its pieces doesn't part a connected community that lies inside it.
+pub proof fn stays_in_one_piece(
+  labels: List<u32>,
+  pieces: List<u32>,
+  proposal: [u32],
+  edges: [Edge],
+) {
+  require are_connected(edges, labels), lies_inside(labels, proposal)
+  require are_pieces_of(pieces, proposal, edges), labels.size <= max_nodes
+  claim lies_inside(labels, pieces)
 
-  prove every a in 0..first.size {
-    every b in 0..first.size {
-      if first[a] == first[b] { second[a] == second[b] }
+  prove every a in 0..labels.size {
+    every b in 0..labels.size {
+      if labels[a] == labels[b] { pieces[a] == pieces[b] }
     }
   } by {
-    stay_together(first, second, edges, a, b)
+    stay_together(labels, pieces, edges, a, b)
   }
 }
 

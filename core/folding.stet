@@ -1,6 +1,7 @@
 // Folds tiny communities into their neighbors, the smallest first. So each joins one that's at
 // least as large, and a link is only read again once its community has doubled in size.
 
+import ./connectivity { lies_inside }
 import ./edge { Edge, are_among }
 import ./partition { Partition }
 
@@ -14,6 +15,7 @@ data Link { neighbor: u32, weight: F64 }
 // neighbor is left.
 pub fn fold_tiny(edges: [Edge], partition: Partition, least_size: Size) -> Partition {
   proved require are_among(edges, partition.labels.size)
+  claim lies_inside(partition.labels, result.labels)
 
   // Two that are joined take the lower number, so numbers stay in the order of first nodes. The
   // other number is left with a size of 0.
@@ -27,7 +29,11 @@ pub fn fold_tiny(edges: [Edge], partition: Partition, least_size: Size) -> Parti
   }
 
   for size in 1..waiting.size {
+    invariant are_in_range(sizes, links, waiting, partition, edges)
+
     for tiny in waiting[size].sorted() {
+      invariant are_in_range(sizes, links, waiting, partition, edges)
+
       if sizes[tiny] != size { continue }
 
       leaving = links_leaving(tiny, replace(edit links[tiny], []), edit joins)
@@ -47,7 +53,31 @@ pub fn fold_tiny(edges: [Edge], partition: Partition, least_size: Size) -> Parti
   partition.merged_by(Partition.of(joins.labels(partition.count).map(root => u32(root))))
 }
 
+// Every number is a community's, and folding makes no new nodes or links.
+spec fn are_in_range(
+  sizes: [Size],
+  links: [List<Link>],
+  waiting: [List<u32>],
+  partition: Partition,
+  edges: [Edge],
+) -> Bool {
+  sizes.size == partition.count
+    and sizes.sum() == partition.labels.size
+    and links.size == partition.count
+    and links.sum(own => own.size) <= 2 * edges.size
+    and (every own in links { lead_below(own, partition.count) })
+    and every communities in waiting {
+      every community in communities { community < partition.count }
+    }
+}
+
+spec fn lead_below(links: [Link], count: Int) -> Bool {
+  every link in links { link.neighbor < count }
+}
+
 fn sizes_of(partition: Partition) -> List<Size> {
+  claim result.size == partition.count and result.sum() == partition.labels.size
+
   var sizes = List<Size>.filled(partition.count, 0)
   for label in partition.labels { sizes[label] += 1 }
   sizes
@@ -60,6 +90,10 @@ fn links_of_tiny(
   sizes: [Size],
   least_size: Size,
 ) -> List<List<Link>> {
+  proved require are_among(edges, partition.labels.size) and sizes.size == partition.count
+  claim result.size == partition.count and result.sum(own => own.size) <= 2 * edges.size
+  claim every own in result { lead_below(own, partition.count) }
+
   var links = List.filled(partition.count, List<Link>())
   for edge in edges {
     (a, b) = (partition.labels[edge.a], partition.labels[edge.b])
@@ -73,6 +107,11 @@ fn links_of_tiny(
 
 // Brings a community's links up to date with the folds so far, and drops those now inside it.
 fn links_leaving(community: u32, take links: List<Link>, edit joins: UnionFind) -> List<Link> {
+  claim result.size <= old links.size
+  claim every link in result {
+    link.neighbor != community and any before in old links { link.neighbor <= before.neighbor }
+  }
+
   for edit link in links { link.neighbor = u32(joins.find(link.neighbor)) }
   links.retain(link => link.neighbor != community)
   links
@@ -81,6 +120,11 @@ fn links_leaving(community: u32, take links: List<Link>, edit joins: UnionFind) 
 // The neighbor with the most weight in total. A tie goes to the smaller, and then to the earlier.
 // Totals are compared exactly, or rounding and overflow would make some ties and break others.
 fn best_neighbor(take links: List<Link>, sizes: [Size]) -> u32? {
+  proved require lead_below(links, sizes.size)
+  claim if result is some(best) {
+    any link in old links { link.neighbor == best }
+  }
+
   links.sort_by(link => (sizes[link.neighbor], link.neighbor))
 
   var best: u32? = none, minus_best_total = ExactSum.new()

@@ -19,16 +19,25 @@ pub fn split_where_better(network: Network, communities: Partition, parts: Parti
 pub fn split_unless_worse(network: Network, communities: Partition, parts: Partition) -> Partition {
   proved require communities.labels.size == network.node_count()
   proved require parts.labels.size == network.node_count()
-  claim result.labels.size == network.node_count()
+  claim keeps_together(result.labels, communities.labels, parts.labels)
 
   gains = gains_of_rejoining(network, communities, parts, doubt: 1e-12)
   rejoined(communities, parts, gains.map(gain => gain > 0.0))
 }
 
+// Nodes that share both a community and a part have the same label.
+pub spec fn keeps_together(labels: [u32], communities: [u32], parts: [u32]) -> Bool {
+  labels.size == communities.size and labels.size == parts.size and every a in 0..labels.size {
+    every b in 0..labels.size {
+      if communities[a] == communities[b] and parts[a] == parts[b] { labels[a] == labels[b] }
+    }
+  }
+}
+
 fn rejoined(communities: Partition, parts: Partition, stays_whole: [Bool]) -> Partition {
   proved require communities.labels.size == parts.labels.size
   proved require stays_whole.size == communities.count
-  claim result.labels.size == parts.labels.size
+  claim keeps_together(result.labels, communities.labels, parts.labels)
 
   // A community that stays whole takes the label of any one of its parts.
   var whole_labels = List.filled(communities.count, u32(0))

@@ -2,7 +2,8 @@
 // communities are searched at once, so their number doesn't affect the time.
 
 import ./connectivity {
-  are_connected, connected_pieces, inner_edges, lies_inside, pieces_are_unique, stays_inside,
+  are_connected, connected_pieces, inner_edges, lies_inside, pieces_are_unique, stays_in_one_piece,
+  stays_inside,
 }
 import ./edge { Edge, are_among }
 import ./folding { fold_tiny }
@@ -148,6 +149,13 @@ fn search_within(
     identical(result.2[0], scoring.score(edges, start)) and (result.2.size > 1 or result.0 == start)
   }
 
+  // Folding parts no nodes that the passes put together, and leaves their record alone.
+  claim every search returned passes {
+    lies_inside(passes.levels[passes.levels.size - 1].labels, result.0.labels)
+      and identical(result.2, passes.scores)
+      and result.3 == passes.has_converged
+  }
+
   usable = inner_edges(edges, groups)
   outcome = search(edges, usable, scoring, start, should_split, seed, tolerance, should_continue)
   answer = outcome.levels[outcome.levels.size - 1]
@@ -163,6 +171,7 @@ fn search_within(
   }
 
   folded = fold_tier(usable, scoring, answer, if should_split { start } else { none }, least_size)
+  proof stays_inside(folded.labels, groups, usable, edges)
   (folded, scoring.score(edges, folded), outcome.scores, outcome.has_converged)
 }
 
@@ -173,13 +182,21 @@ fn fold_tier(
   parents: read Partition?,
   least_size: Size,
 ) -> Partition {
-  folded = fold_tiny(usable, unfolded, least_size)
+  proved require are_connected(usable, unfolded.labels)
+  proved require scoring.masses.size == unfolded.labels.size
+  proved require if parents is some(coarser) { lies_inside(unfolded.labels, coarser.labels) }
+  claim are_connected(usable, result.labels) and lies_inside(unfolded.labels, result.labels)
+
+  var folded = fold_tiny(usable, unfolded, least_size)
 
   // A pass nearly always leaves no two parts that would gain by merging, and folding keeps that so.
   // But if it did leave two, a fold could undo the part of the split that paid for them.
   if parents is some(coarser) and folded.count < unfolded.count {
-    split_unless_worse(Network.of(usable, scoring), coarser, folded)
-  } else {
-    folded
+    folded = split_unless_worse(Network.of(usable, scoring), coarser, folded)
   }
+
+  // Like a pass, folding only proposes, so the proofs needn't follow its choices.
+  pieces = connected_pieces(usable, folded)
+  proof stays_in_one_piece(unfolded.labels, pieces.labels, folded.labels, usable)
+  pieces
 }
