@@ -53,6 +53,9 @@ fn cluster<Node: Key + Copy + Owned>(a: Node, b: Node, lone: Node) {
       and subtypes.summaries.map(summary => summary.parent) == [0, 0, 1]
       and graph.find_tiers([0.5, 9.0]).map(tier => tier.score()) == [types.score(), subtypes.score()]
   if not are_tiers_right { panic("the tiers are wrong") }
+
+  folded = graph.find_tiers([9.0], least_size: 2)[0]
+  if folded.communities() != [[a, b], [lone]] { panic("the folded tier is wrong") }
 }
 
 data Cell { sample: Text, id: Int }
