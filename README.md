@@ -77,6 +77,36 @@ Tiers aren't levels:
 | How many | As many as the search needed, and none repeats | One for each resolution, even if it splits nothing |
 | Number 0 | The finest | The coarsest |
 
+## Folding tiny communities
+Fine tiers often have crumbs that are too small to study. Give a `least_size`, and after each tier's
+passes, any community with fewer nodes joins the neighbor with which it shares the most weight. The
+smallest goes first.
+
+```stet
+import graphs/leiden { Graph, Options }
+
+fn main() {
+  var graph = Graph<Text>.new()
+  for (a, b, weight) in [("a", "b", 4.0), ("c", "d", 4.0), ("x", "a", 1.5), ("x", "c", 1.0)] {
+    graph.add_edge(a, b, weight)
+  }
+
+  for size in [1, 2] {
+    tier = graph.find_tiers([1.0], Options { objective: :constant_potts }, least_size: size)[0]
+    listed = tier.communities().map(members => members.join(" ")).join(" | ")
+    Console.print("least size {size}: {listed}, score {tier.score()}")
+  }
+}
+```
+```text
+least size 1: a b | c d | x, score 6
+least size 2: a b x | c d, score 5.5
+```
+
+Folding may lower the score, even below your start's, and the next tier begins from the folded
+communities. No fold crosses a border or leaves its parent, so a tiny community with no neighbor
+inside those stays as it is. A tier that ran no pass isn't folded.
+
 ## Calls
 A node can be of any type that could be a Map's key and owns its data, so use Text and not Str.
 Weights are positive and finite. Repeated edges add up, and self-loops are allowed.
@@ -87,8 +117,8 @@ Weights are positive and finite. Repeated edges add up, and self-loops are allow
 | `add_node(node)` | Adds a node that may have no edges. |
 | `find_communities(options, start)` | Returns a `Clustering`. Both arguments are optional. `start` is a list of communities to begin from, and a node that it leaves out begins alone. |
 | `find_communities_while(options, start, should_continue)` | The same, but asks before each pass, as in `_ => Clock.monotonic() < deadline`. |
-| `find_tiers(resolutions, options, start, borders)` | Returns a list of `Tier`s. Only `resolutions` is required, and the options' own resolution is ignored. `start` is for tier 0. `borders` is a list of groups that no community may cross, and the nodes that it leaves out form one more. |
-| `find_tiers_while(resolutions, options, start, borders, should_continue)` | The same, but asks before each pass, giving the `tier`, its `pass_count` and its `score`. After a no, that tier keeps what it has and the later ones repeat it. |
+| `find_tiers(resolutions, options, start, borders, least_size)` | Returns a list of `Tier`s. Only `resolutions` is required, and the options' own resolution is ignored. `start` is for tier 0. `borders` is a list of groups that no community may cross, and the nodes that it leaves out form one more. `least_size` is 1 by default, which folds nothing. |
+| `find_tiers_while(resolutions, options, start, borders, should_continue, least_size)` | The same, but asks before each pass, giving the `tier`, its `pass_count` and its `score`. After a no, that tier keeps what it has, which is folded if it ran a pass, and the later ones repeat it. |
 | `score(communities, options)` | Scores any partition. |
 
 | On a `Clustering` | What it gives |
@@ -102,7 +132,7 @@ Weights are positive and finite. Repeated edges add up, and self-loops are allow
 |-|-|
 | `resolution`, `communities()`, `community_of(node)` | Its resolution, and its communities as on a `Clustering`. |
 | `summaries[community]` | That community's `parent` in the tier before (none in tier 0), the `own_weight` of the edges inside it, and the `leaving_weight` of those that leave it. |
-| `score()`, `scores` | The whole graph's score at this resolution, and those before the tier's first pass and after each one. |
+| `score()`, `scores` | The whole graph's score at this resolution, and those before the tier's first pass and after each one. Folding isn't a pass, so `score()` may be below the last of `scores`. |
 | `has_converged` | False if you stopped this tier early. `tolerance` and `max_passes` apply to each tier separately. |
 
 A tiered search fails with an `InputError` for a bad tolerance, or an unknown or a repeated node in
@@ -142,6 +172,7 @@ search by modularity can take three times as long.
 
 A tier takes about as long as an ordinary search, however many communities or border groups there
 are. Two tiers of 100,000 nodes with 600,000 edges and clear communities take under half a second.
+Whatever the least size, folding a tier takes at most about as long as one ordinary pass.
 
 ## What's proved
 Of every ordinary search, however many passes it ran and wherever your callback stopped it:
@@ -160,14 +191,18 @@ Of every ordinary search, however many passes it ran and wherever your callback 
   repeated node.
 - It ends and doesn't panic, if the same is true of your callback and memory doesn't run out.
 
-Of every tiered search, wherever it was stopped:
+Of every tiered search, folded or not, and wherever it was stopped:
 - There's one tier for each resolution, in order.
 - Every community is connected through its own edges, and lies wholly inside one border group and one
   community of the tier before. That community is its `parent`.
 - Each node is in exactly one community of each tier, and the lists agree with the lookups.
 - A tier's `score()` is that of its communities in the whole graph, and a later tier's first score is
   that of the tier before, at the new resolution. A later tier with no passes repeats the one before.
-- A tier's scores never fall, which is checked on every pass as above.
+- A tier's `scores` never fall, which is checked on every pass as above. With a least size of 0 or 1,
+  or no passes, the last of them is its `score()`.
+- Folding never parts two nodes that the tier's passes put together, and leaves `scores` and
+  `has_converged` as they were. That's proved of one tier's search in core/tiered_search.stet, and
+  handing its result on to you is only tested.
 - It's refused just when the resolutions or the tolerance are bad, `start` or `borders` has an unknown
   or a repeated node, or `start` crosses a border. Which fault and place it names is only tested.
 - It ends and doesn't panic, on the same terms as above.
@@ -204,8 +239,14 @@ doesn't use the claims that prove that they do.
 - A tier splits a community only if its parts score at least as much as it would whole. This is tested
   for each community against exact arithmetic, on graphs of up to 24 nodes with weights from the
   smallest float to the largest. It allows for rounding of 10^-12 of the weight that the split cuts.
-- On small generated graphs: without borders, tier 0 is an ordinary search; more resolutions don't change the
-  earlier tiers; the summaries' weights are right; and the callback is asked just when it should be.
+  Folded tiers are tested too, and each split is weighed again after folding.
+- On small generated graphs: without borders or folding, tier 0 is an ordinary search. Folded or not,
+  more resolutions don't change the earlier tiers, the summaries' weights are right, and the callback
+  is asked just when it should be.
+- Which communities are folded, in what order and into which neighbors. The proofs would allow folding
+  nothing, or too much. It's compared with a slow, exact model on graphs of up to 24 nodes. A path of
+  200,000 nodes and six shapes of 100,000 are timed, and have to be left with no tiny community that
+  has a neighbor.
 - Tiers are good ones, and the proofs would allow tiers that split nothing. The tests expect the best
   tiers of small graphs for 100 seeds, and 2,500 types with their 10,000 subtypes.
 - A tier's pass takes at most six times as long as an ordinary one, on six shapes of 100,000 nodes,
