@@ -77,6 +77,8 @@ fn Assignment.of(network: Network, start: Partition) -> Assignment {
 
   // The start's communities all have members, so the unused labels are just those after them.
   prove every c, size in sizes { (size == 0) == (c >= start.count) }
+
+  // So none of the first labels counts as unused, and all the rest do.
   prove sizes[..start.count].count(size => size == 0) == 0
   prove sizes[start.count..].count(size => size == 0) == node_count - start.count
   unused = List.filled_by(node_count - start.count, at => u32(start.count + at))
