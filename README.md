@@ -175,48 +175,55 @@ are. Two tiers of 100,000 nodes with 600,000 edges and clear communities take un
 Whatever the least size, folding a tier takes at most about as long as one ordinary pass.
 
 ## What's proved
-Of every ordinary search, however many passes it ran and wherever your callback stopped it:
-- Every community, at every level, is connected through its own edges.
+The proofs are checked for nodes that are Int or Text, and rely on the claims of Stet's own
+union-find, Set and random numbers. In them, a score is whatever the package computes. That it follows
+the formulas above, with your objective and resolution, is only tested.
+
+Of every search, ordinary or tiered, folded or not, and wherever it was stopped:
+- Every community, at every level or tier, is connected through its own edges.
+- Each node is in exactly one community at each level or tier, and looking it up gives the one that
+  lists it.
+- `score()` is the score of the communities that you get.
+- The `scores` of a search, or of one tier, never fall. This is checked on every pass: one that scores
+  lower, as rounding can make it, is dropped. The last of them is `score()`, unless the tier was
+  folded, which may lower it.
+
+Of an ordinary search:
 - Each community lies wholly inside one at the next level, and no level repeats the one before.
-- Each node is in exactly one community at each level, and the lists agree with the lookups.
-- `score()` is the score of the communities that you get, to the last bit.
-- The search begins from your `start`, split just as far as it must be to be connected. `scores[0]`
-  is the score of those pieces, and with no passes they're the answer.
-- The scores never fall. This holds because it's checked on every pass: one that scores lower, as
-  rounding can make it, is dropped.
-- No pass that ran scored more than the answer. The levels are those of the pass that was kept, each
-  split just as far as it must be. These two are proved of core/search.stet, and handing its result
-  on to you is only tested.
+- `scores[0]` is the score of your `start`, once its communities are split into their connected
+  pieces. With no passes, those pieces are the answer.
+- No pass that ran scored more than the answer. The levels are the connected pieces of those that the
+  kept pass built. (†)
 - It's refused just when the resolution or the tolerance is bad, or `start` has an unknown or a
   repeated node.
-- It ends and doesn't panic, if the same is true of your callback and memory doesn't run out.
 
-Of every tiered search, folded or not, and wherever it was stopped:
+Of a tiered search:
 - There's one tier for each resolution, in order.
-- Every community is connected through its own edges, and lies wholly inside one border group and one
-  community of the tier before. That community is its `parent`.
-- Each node is in exactly one community of each tier, and the lists agree with the lookups.
-- A tier's `score()` is that of its communities in the whole graph, and a later tier's first score is
-  that of the tier before, at the new resolution. A later tier with no passes repeats the one before.
-- A tier's `scores` never fall, which is checked on every pass as above. With a least size of 0 or 1,
-  or no passes, the last of them is its `score()`.
+- Every community lies wholly inside one border group. After tier 0, it also lies wholly inside one
+  community of the tier before, which is its `parent`.
+- A later tier's first score is that of the tier before, at the new resolution. With no passes, it
+  repeats the tier before. That tier 0 begins from your `start` is only tested.
 - Folding never parts two nodes that the tier's passes put together, and leaves `scores` and
-  `has_converged` as they were. That's proved of one tier's search in core/tiered_search.stet, and
-  handing its result on to you is only tested.
+  `has_converged` as they were. (†)
 - It's refused just when the resolutions or the tolerance are bad, `start` or `borders` has an unknown
-  or a repeated node, or `start` crosses a border. Which fault and place it names is only tested.
-- It ends and doesn't panic, on the same terms as above.
+  or a repeated node, or `start` crosses a border.
+
+(†) This is proved of the search in core/. Handing its result on to you is only tested.
+
+When either kind of search is refused, which fault and place it names is only tested.
 
 Also:
+- A search ends and doesn't panic, if the same is true of your callback and memory doesn't run out.
+  For `find_tiers_while`, that's proved of the whole call only with the default `least_size`.
+- No index, whole-number sum or conversion in the package can fail. But your call panics if it asks
+  for a level that doesn't exist, or gives a negative `least_size` or `max_passes`. A score or a
+  weight that's too large for a float is an infinity.
 - `add_edge` records just the edge that it was given, or fails and changes nothing. It fails just
   when the weight is bad or the new ends would exceed the limit on nodes.
-- No index, sum or conversion in the package can fail, unless you ask for a level that doesn't exist.
+- Giving `Graph.score` the communities from `find_communities`, with the same options, gives `score()`
+  again, to the last bit. This is proved for Text nodes alone.
 - The compiler checks that `find_communities` and `find_tiers` read no clock, outside randomness or
-  other port.
-
-The proofs are checked for nodes that are Int or Text. That `Graph.score` of the returned lists gives
-`score()` again is checked for Text alone. They rely on the claims of Stet's own union-find, Set and
-random numbers. In them, a score is whatever core/scoring.stet computes.
+  anything else beyond their arguments.
 
 Your own `stet release` checks the package's guards again, for your node type. The first one can
 take a minute or so for that. `stet add` mentions two loops that may not end, because it
