@@ -1,8 +1,10 @@
-import ./core/samples { Sample, extreme_sample, is_nested, sample, steep_sample, uneven_sample }
+import ./core/samples {
+  Sample, extreme_sample, is_nested, sample, steep_sample, tied_sample, uneven_sample,
+}
 
 import random
 
-type Weights = plain | uneven | steep | extreme
+type Weights = plain | uneven | steep | extreme | tied
 
 fn sample_with(weights: Weights, seed: Int) -> Sample {
   match weights {
@@ -10,6 +12,7 @@ fn sample_with(weights: Weights, seed: Int) -> Sample {
     :uneven => uneven_sample(seed)
     :steep => steep_sample(seed)
     :extreme => extreme_sample(seed)
+    :tied => tied_sample(seed)
   }
 }
 
@@ -96,12 +99,13 @@ test "a tier's scores rise from the tier before's to its own" (
   }
 }
 
-test "no community would score more whole than split, in exact arithmetic" (
+test "in exact arithmetic, a split gains, or if it's folded, loses no more than rounding" (
   seed: Int,
   weights: Weights,
 ) {
   drawn = sample_with(weights, seed)
-  tiers = tiers_of(drawn, seed, each(:after_one_pass, :when_done), each(1, least_size_for(seed)))
+  least_size = each(1, least_size_for(seed))
+  tiers = tiers_of(drawn, seed, each(:after_one_pass, :when_done), least_size)
   for at in 1..tiers.size {
     (parents, parts) = (labels_in(tiers[at - 1], drawn), labels_in(tiers[at], drawn))
     if parts == parents { continue }
@@ -122,8 +126,29 @@ test "no community would score more whole than split, in exact arithmetic" (
       loss = judge.exact_score(rejoined).0.sub(score)
       cut = weigher.exact_score(rejoined).0.sub(weight)
       expect loss.mul_int(1_000_000_000_000).compare(cut) <= 0
+      expect least_size > 1 or loss.sign() < 0
     }
   }
+}
+
+test "a tied community stays whole, however many edges it has" (seed: Int) {
+  set_time_limit(120s)
+  drawn = tied_sample(seed, doublings: each(0, 4, 8))
+  options = options_of(drawn, seed, :when_done)
+  tiers = graph_of(drawn).find_tiers([0.0, drawn.resolution], options, start_of(drawn))
+  expect tiers.all(tier => tier.communities().size == 2)
+}
+
+test "a community is split when the resolution is just past a tie" (seed: Int) {
+  drawn = tied_sample(seed)
+
+  // NOTES.md lets weights lose precision when they're further apart than this.
+  if drawn.edges.any(edge => edge.weight / 1e308 > drawn.edges[0].weight) { return }
+
+  resolutions = [0.0, drawn.resolution, drawn.resolution * (1.0 + 1e-13)]
+  options = options_of(drawn, seed, :when_done)
+  tiers = graph_of(drawn).find_tiers(resolutions, options, start_of(drawn))
+  expect tiers[2].communities().size == drawn.node_count
 }
 
 test "the same input gives the same tiers, whatever resolutions follow them" (seed: Int) {

@@ -81,6 +81,46 @@ pub fn steep_sample(seed: Int) -> Sample {
   }
 }
 
+// Community 0 scores exactly the same however it's split, since each pair of its nodes shares just
+// the weight that the resolution charges. The last node stands apart, with self-loops.
+//
+// Each edge is repeated 2^`doublings` times, which makes a running sum drift.
+pub fn tied_sample(seed: Int, doublings: Int = 0) -> Sample {
+  var rng = random.new(seed), edges = List<Edge>()
+  size = u32(rng.between(2, if doublings > 0 { 3 } else { 12 }))
+  unit = F64(1).ldexp(if rng.chance(0.5) { 0 } else { rng.between(-900, 900) })
+  weight = (1.0 + rng.float()) * unit
+  for a in 0..size {
+    edges.push(Edge { a, b: a, weight: weight / 2.0 })
+    for b in 0..a {
+      // This is at least half of the weight, so the subtraction is exact.
+      most = weight * (0.5 + 0.4 * rng.float())
+      edges.extend([Edge { a, b, weight: most }, Edge { a, b, weight: weight - most }])
+    }
+  }
+
+  objective: Objective = if rng.chance(0.5) { :modularity } else { :constant_potts }
+  resolution = match objective {
+    // The self-loops multiply the total weight by the resolution, so the two cancel.
+    :modularity => {
+      factor = rng.between(1, 3)
+      loops = edges.map(edge => Edge { ..edge, a: size, b: size })
+      for _ in 1..factor { edges.extend(loops) }
+      F64(factor)
+    }
+    // Beside the heaviest self-loops, the other weights lose some or all of their digits.
+    :constant_potts => {
+      heavy = unit.ldexp(if rng.chance(0.5) { 0 } else { rng.between(1000, 1250) })
+      edges.push(Edge { a: size, b: size, weight: min(heavy, F64.max_value()) })
+      weight.ldexp(doublings)
+    }
+  }
+
+  for _ in 0..doublings { edges = edges + edges }
+  labels = List.filled_by(Int(size) + 1, node => u32(Int(node == size)))
+  Sample { node_count: labels.size, edges, objective, resolution, labels }
+}
+
 pub fn Sample.scoring(self) -> Scoring { Scoring.new(@node_count, @edges, @objective, @resolution) }
 
 pub fn Sample.network(self) -> Network { Network.of(@edges, @scoring()) }

@@ -59,3 +59,12 @@ test "a split with a small but clear gain is made, just past a tie" {
   expect counts(tiers) == [1, 1, 7]
   expect tiers[2].scores[0].is_near(-0.0000021, 1e-15) and tiers[2].score() == 0.0
 }
+
+// These sums drift so far that moving a single node looks like a gain.
+test "a tie stays whole when its weight is spread over a great many edges" {
+  (weight, edge_count) = (each(0.1, 0.3, 0.7), 1 << 18)
+  var graph = Graph<Text>.new()
+  for _ in 0..edge_count { graph.add_edge("a", "b", weight) }
+  (options, resolution) = each((potts(0), weight * F64(edge_count)), (Options {}, 2.0))
+  expect counts(graph.find_tiers([0.0, resolution], options)) == [1, 1]
+}
