@@ -1,4 +1,4 @@
-// Sums of floats that lose nothing, however much their sizes differ.
+// Sums of floats that lose nothing, or next to nothing, however much their sizes differ.
 
 import math { ExactSum }
 
@@ -38,6 +38,17 @@ pub fn add_product(edit sum: ExactSum, factor: F64, first: Expansion, second: Ex
       sum.add_product(lost, other)
     }
   }
+}
+
+// A sum of positive terms that doesn't drift: its value is right to the last bit or so, however
+// many there are. It's much quicker than an Expansion.
+pub type SteadySum { pub readonly value: F64, lost: F64 }
+
+pub fn SteadySum.zero() -> SteadySum { SteadySum { value: 0.0, lost: 0.0 } }
+
+pub fn SteadySum.add(edit self, term: F64) {
+  (sum, lost) = exact_addition(@value, term)
+  (@value, @lost) = exact_addition(sum, lost + @lost)
 }
 
 // The rounded sum, and what the rounding lost.

@@ -90,6 +90,16 @@ pub fn Partition.merged_by(self, groups: Partition) -> Partition {
   Partition { labels: @labels.map(label => groups.labels[label]), count: groups.count }
 }
 
+// The coarser community that each of these lies inside.
+pub fn Partition.parents_in(self, coarser: Partition) -> List<u32> {
+  proved require coarser.labels.size == @labels.size
+  claim result.size == @count and every parent in result { parent < coarser.count }
+
+  var parents = List.filled(@count, u32(0))
+  for node, label in @labels { parents[label] = coarser.labels[node] }
+  parents
+}
+
 // Adds up a value of each node, for each community.
 pub fn Partition.totals(self, values: [F64]) -> List<F64> {
   require values.size == @labels.size

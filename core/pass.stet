@@ -6,7 +6,7 @@ import ./local_moving { move_nodes }
 import ./network { Network }
 import ./partition { Partition }
 import ./refinement { refine }
-import ./splitting { split_where_better }
+import ./splitting { Parents }
 
 import random { Rng }
 
@@ -19,23 +19,25 @@ spec fn Pass.original_count(self) -> Int { (@levels.last() else @communities).la
 
 // Returns the levels that the pass built, from the finest to its answer. There's at least one.
 //
-// Moves of single nodes and parts can miss a much better split of a large community. So with
-// `should_split`, the pass first rebuilds each of the start's communities from single nodes, and
-// goes on from the parts wherever those score more. No link may then join two of the communities.
+// Moves of single nodes and parts can miss a much better split of a large community. So a pass that
+// starts from a tier's `parents` first rebuilds each of them from single nodes, and goes on from
+// the parts wherever those score more. No link may join two of the parents.
 pub fn run_pass(
   network: Network,
   start: Partition,
   edit rng: Rng,
-  should_split: Bool = false,
+  parents: Parents? = none,
 ) -> List<Partition> {
   proved require start.labels.size == network.node_count()
+  proved require if parents is some(whole) { whole.cover(network.node_count()) }
   claim terminates
   claim are_nested(result, network.node_count())
 
-  if not should_split { return iterate(network, start, edit rng) }
+  whole = parents else return iterate(network, start, edit rng)
+  if start != whole.communities { return iterate(network, start, edit rng) }
 
   rebuilt = iterate(network, Partition.singletons(network.node_count()), edit rng)
-  iterate(network, split_where_better(network, start, rebuilt[rebuilt.size - 1]), edit rng)
+  iterate(network, whole.split_where_better(rebuilt[rebuilt.size - 1]), edit rng)
 }
 
 fn iterate(network: Network, start: Partition, edit rng: Rng) -> List<Partition> {

@@ -76,13 +76,14 @@ test "rebuilding a community finds a split that moves within it can miss" {
   ends: List<(u32, u32)> = [(0, 1), (0, 2), (1, 2), (2, 3), (3, 4), (3, 5), (4, 5)]
   weights = [8.0, 4.0, 4.0, 6.0, 4.0, 4.0, 8.0]
   edges = List.filled_by(7, at => Edge { a: ends[at].0, b: ends[at].1, weight: weights[at] })
-  network = Network.of(edges, Scoring.new(6, edges, :constant_potts, 1.0))
+  scoring = Scoring.new(6, edges, :constant_potts, 1.0)
+  network = Network.of(edges, scoring)
   whole = Partition.of([0, 0, 0, 0, 0, 0])
   var miss_count = 0
   for seed in 0..20 {
     var rng = random.new(seed)
     if run_pass(network, whole, edit rng).last() == whole { miss_count += 1 }
-    levels = run_pass(network, whole, edit rng, should_split: true)
+    levels = run_pass(network, whole, edit rng, Parents { communities: whole, edges, scoring })
     expect levels.last() == Partition.of([0, 0, 0, 1, 1, 1])
   }
 

@@ -2,7 +2,7 @@
 // shares one: `penalty` times the product of their masses. So the search needn't tell them apart.
 
 import ./edge { Edge, are_among }
-import ./exact { Expansion, add_product }
+import ./exact { Expansion, SteadySum, add_product }
 import ./partition { Partition }
 
 import math { ExactSum }
@@ -133,4 +133,58 @@ pub fn Scoring.score_of(self, quality: F64) -> F64 {
     :modularity => quality
     :constant_potts => quality.ldexp(@exponent)
   }
+}
+
+// Splitting a community loses the weight that it cuts, and saves a price for each pair of nodes
+// that it parts. For modularity, a pair counts as the weight that chance would put between them.
+pub data Split { cut: F64, price: F64, pairs: F64 }
+
+// Weighs the split of each community into its `parts`, each of which has to lie inside one. This
+// leaves out whatever is inside a part, so a heavy edge there can't swamp the comparison.
+//
+// The search's own masses and penalty won't do here, since they drift as a graph gets more edges.
+// And this unit is 2^128 times finer, so any weight that the search can see keeps all its digits.
+pub fn Scoring.weigh_splits(
+  self,
+  edges: [Edge],
+  communities: Partition,
+  parts: Partition,
+) -> List<Split> {
+  proved require communities.labels.size == parts.labels.size
+  proved require are_among(edges, parts.labels.size)
+  claim result.size == communities.count
+
+  shift = 128 - @exponent
+  var cuts = List.filled(communities.count, SteadySum.zero())
+  var masses = List.filled(parts.count, SteadySum.zero()), total = SteadySum.zero()
+  for edge in edges {
+    weight = edge.weight.ldexp(shift)
+    (a, b, community) = (parts.labels[edge.a], parts.labels[edge.b], communities.labels[edge.a])
+    if a != b and community == communities.labels[edge.b] { cuts[community].add(weight) }
+    if @objective is :modularity {
+      masses[a].add(weight)
+      masses[b].add(weight)
+      total.add(weight)
+    }
+  }
+
+  if @objective is :constant_potts {
+    for part in parts.labels { masses[part].add(1.0) }
+  }
+
+  // Each part is paired with those before it in its community.
+  var pairs = List.filled(communities.count, SteadySum.zero()), masses_before = copy pairs
+  for part, community in parts.parents_in(communities) {
+    pairs[community].add(masses[part].value * masses_before[community].value)
+    masses_before[community].add(masses[part].value)
+  }
+
+  (price, divisor) = match @objective {
+    :modularity => (@resolution, if edges.is_empty() { 1.0 } else { 2.0 * total.value })
+    :constant_potts => (@resolution.ldexp(shift), 1.0)
+  }
+
+  List.filled_by(communities.count, community => {
+    Split { cut: cuts[community].value, price, pairs: pairs[community].value / divisor }
+  })
 }

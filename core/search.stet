@@ -10,6 +10,7 @@ import ./network { Network }
 import ./partition { Partition }
 import ./pass { run_pass }
 import ./scoring { Scoring }
+import ./splitting { Parents }
 
 import random
 
@@ -65,6 +66,7 @@ pub fn search(
   }
 
   network = Network.of(usable, scoring)
+  parents = if should_split { Parents { communities: start, edges, scoring } } else { none }
   var rng = random.new(seed), best = Candidate.of(edges, usable, scoring, [start])
   var scores: List<F64> = [best.score], has_converged = false
   while not has_converged and should_continue(scores) {
@@ -84,7 +86,7 @@ pub fn search(
     decreases if has_converged { 0 } else { 1 + floats_above(best.quality) }
 
     before = best.quality
-    proposals = run_pass(network, best.partition, edit rng, should_split and scores.size == 1)
+    proposals = run_pass(network, best.partition, edit rng, parents)
     next = Candidate.of(edges, usable, scoring, proposals)
 
     // Rounding can make a move that loses a little look like a gain.

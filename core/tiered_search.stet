@@ -7,11 +7,10 @@ import ./connectivity {
 }
 import ./edge { Edge, are_among }
 import ./folding { fold_tiny }
-import ./network { Network }
 import ./partition { Partition }
 import ./scoring { Objective, Scoring }
 import ./search { never_fall, search }
-import ./splitting { split_unless_worse }
+import ./splitting { Parents }
 import ./summary { Summary, has_parents, summarize }
 
 pub data TierOutcome {
@@ -170,21 +169,20 @@ fn search_within(
     return (answer, outcome.scores[pass_count], outcome.scores, outcome.has_converged)
   }
 
-  folded = fold_tier(usable, scoring, answer, if should_split { start } else { none }, least_size)
+  parents = if should_split { Parents { communities: start, edges, scoring } } else { none }
+  folded = fold_tier(usable, answer, parents, least_size)
   proof stays_inside(folded.labels, groups, usable, edges)
   (folded, scoring.score(edges, folded), outcome.scores, outcome.has_converged)
 }
 
 fn fold_tier(
   usable: [Edge],
-  scoring: Scoring,
   unfolded: Partition,
-  parents: read Partition?,
+  parents: Parents?,
   least_size: Size,
 ) -> Partition {
   proved require are_connected(usable, unfolded.labels)
-  proved require scoring.masses.size == unfolded.labels.size
-  proved require if parents is some(coarser) { lies_inside(unfolded.labels, coarser.labels) }
+  proved require if parents is some(coarser) { coarser.cover(unfolded.labels.size) }
   claim are_connected(usable, result.labels) and lies_inside(unfolded.labels, result.labels)
 
   var folded = fold_tiny(usable, unfolded, least_size)
@@ -192,7 +190,7 @@ fn fold_tier(
   // A pass nearly always leaves no two parts that would gain by merging, and folding keeps that so.
   // But if it did leave two, a fold could undo the part of the split that paid for them.
   if parents is some(coarser) and folded.count < unfolded.count {
-    folded = split_unless_worse(Network.of(usable, scoring), coarser, folded)
+    folded = coarser.split_unless_worse(folded)
   }
 
   // Like a pass, folding only proposes, so the proofs needn't follow its choices.

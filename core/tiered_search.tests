@@ -49,7 +49,7 @@ fn folded_path(middle_weight: F64, resolution: F64) -> List<u32> {
   scoring = Scoring.new(5, edges, :constant_potts, resolution)
   (parts, parent) = (Partition.of([0, 0, 1, 1, 2]), Partition.of([0, 0, 0, 0, 0]))
   expect scoring.score(edges, parts) > scoring.score(edges, parent)
-  fold_tier(edges, scoring, parts, parent, 2).labels
+  fold_tier(edges, parts, Parents { communities: parent, edges, scoring }, 2).labels
 }
 
 test "a parent stays whole if folding would leave its parts scoring less" {
