@@ -1,9 +1,7 @@
 # Notes
 
 ## Open questions about the spec
-- May folding leave a community's parts scoring less than it would whole? The ticket lets folding
-  lower the score, but doesn't lift rule 8, so rule 8 is kept: such a community stays whole. It
-  takes a pass that leaves two parts that would gain by merging, and no graph is known to cause it.
+None.
 
 ## Rules that must always hold
 1. Every community that I get back is connected through its own edges, at every level, even if I
@@ -24,6 +22,8 @@
 10. Folding never parts two nodes that the tier's passes put together.
 11. A tier's own score and weights are those of the communities that I get.
 12. Without a least size, nothing is folded, and no time is spent on folding.
+13. A later tier's passes never split my community into parts that score exactly what it would whole,
+    going by the weights and the resolution as I gave them.
 
 ## Other rules that a user would notice
 - A pass is one whole Leiden iteration: local moving, refinement and aggregation, repeated on ever
@@ -64,8 +64,9 @@ Of a tiered search:
   resolution. One that splits none is still reported. Its first score is that of the tier before, at
   the new resolution.
 - A later tier's first pass takes about twice as long as another. Before its own iteration, it runs
-  one from single nodes, and takes up that split for each community that it's better for. In a tie
-  the community stays whole.
+  one from single nodes, and takes up that split for each community that it's better for.
+- A later tier's passes only split a community for a gain of more than about 10^-14 of the weight that
+  the split cuts. Anything less counts as a tie.
 - Every score is that of the whole graph, with the edges between communities and across borders.
 - Adding a resolution to the end of the list leaves the earlier tiers as they were.
 - The nodes that the borders leave out form one more group. A group needn't be connected, and an empty
@@ -96,6 +97,8 @@ Of folding:
   tie. Ten edges of 0.1 outweigh one of 1, since the float 0.1 is a little over a tenth.
 - Sizes and weights are those after the folds so far. A joined community that's still tiny is folded
   in its turn, and one with nowhere to go stays as it is.
+- A parent whose folded parts would score less than it does stays whole. Folded parts that tie with
+  it stay apart, since rule 13 is only about passes.
 - Folding isn't a pass, and may lower the score, even below the start's. The callback isn't asked
   about it. A tier's `scores` and `has_converged` stay as its passes left them. Its `score()`,
   numbering, lookups, parents and weights describe the folded communities, and the next tier begins

@@ -34,10 +34,17 @@ pub fn run_pass(
   claim are_nested(result, network.node_count())
 
   whole = parents else return iterate(network, start, edit rng)
-  if start != whole.communities { return iterate(network, start, edit rng) }
+  var first = copy start
+  if start == whole.communities {
+    rebuilt = iterate(network, Partition.singletons(network.node_count()), edit rng)
+    first = whole.split_where_better(rebuilt[rebuilt.size - 1])
+  }
 
-  rebuilt = iterate(network, Partition.singletons(network.node_count()), edit rng)
-  iterate(network, whole.split_where_better(rebuilt[rebuilt.size - 1]), edit rng)
+  // Rounding can make a move that ties look like a gain, so a last level undoes any such split.
+  var levels = iterate(network, first, edit rng)
+  answer = whole.split_where_better(levels[levels.size - 1])
+  if levels.last() != answer { levels.push(answer) }
+  levels
 }
 
 fn iterate(network: Network, start: Partition, edit rng: Rng) -> List<Partition> {

@@ -24,8 +24,8 @@ pub data Outcome {
 // Scores count all the `edges`, but nodes are only joined along `usable`, which is some or all of
 // them. Before each pass, `should_continue` is given the scores so far.
 //
-// With `should_split`, the first pass also tries rebuilding each of the start's communities. The
-// usable edges then have to be the ones inside those.
+// With `should_split`, the first pass also tries rebuilding each of the start's communities, and no
+// pass splits one of those without a gain. The usable edges then have to be the ones inside them.
 pub fn search(
   edges: [Edge],
   usable: [Edge],
