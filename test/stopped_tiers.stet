@@ -1,10 +1,11 @@
-// Checks that a tiered search returns promptly once it has been told to stop.
+// Checks that a tiered search returns promptly once it has been told to stop, wherever that was.
 
 import leiden { Graph, Options }
 
 import random
 
 const node_count = 200_000
+const tier_count = 50
 
 // The wait may be this many times as long as an ordinary search of one pass.
 const max_ratio = 1.5
@@ -14,36 +15,79 @@ const attempts = 5
 
 data Broken { rule: Text }
 
-fn random_graph() -> Graph<Int> {
+type Stop = at_once | after_a_pass | in_a_later_tier | by_the_limit
+
+fn random_graph(is_weighted: Bool) -> Graph<Int> {
   var graph = Graph<Int>.new(), rng = random.new(1)
   for node in 0..node_count { graph.add_node(node) }
-  for _ in 0..10 * node_count { graph.add_edge(rng.below(node_count), rng.below(node_count)) }
+  for _ in 0..10 * node_count {
+    weight = if is_weighted { 0.5 + 4.0 * rng.float() } else { 1.0 }
+    graph.add_edge(rng.below(node_count), rng.below(node_count), weight)
+  }
+
   graph
 }
 
-fn main() {
-  graph = random_graph()
-  resolutions = List.filled_by(50, at => F64(at + 1))
+// The time from the no to the answer. If no pass runs, it's that of the whole call.
+fn wait_after(stop: Stop, graph: Graph<Int>, options: Options) -> Duration {
+  (max_passes, yes_count) = match stop {
+    :at_once => (2, 0)
+    :after_a_pass => (2, 1)
+    :in_a_later_tier => (1, 2)
+    :by_the_limit => (0, 0)
+  }
+
+  resolutions = List.filled_by(tier_count, at => F64(at + 1))
+  var asked_count = 0, began = Clock.monotonic()
+  tiers = graph.find_tiers_while(resolutions, Options { ..options, max_passes }, [], [], _ => {
+    if asked_count > 0 { began = Clock.monotonic() }
+    asked_count += 1
+    asked_count <= yes_count
+  })
+
+  wait = Clock.monotonic() - began
+  if asked_count != yes_count + Int(stop != :by_the_limit) {
+    fail Broken { rule: "the callback is asked until its first no" }
+  }
+
+  if tiers.size != tier_count or tiers.sum(tier => tier.scores.size - 1) != yes_count {
+    fail Broken { rule: "there's a tier for each resolution, and a pass for each yes" }
+  }
+
+  count = if yes_count == 0 { node_count } else { tiers[yes_count - 1].summaries.size }
+  if tiers[yes_count..].any(tier => tier.summaries.size != count or tier.has_converged) {
+    fail Broken { rule: "a tier with no pass changes nothing, and hasn't converged" }
+  }
+
+  wait
+}
+
+fn time_of_one_pass(graph: Graph<Int>, options: Options) -> Duration {
+  began = Clock.monotonic()
+  _ = graph.find_communities(Options { ..options, max_passes: 1 })
+  Clock.monotonic() - began
+}
+
+fn check_stops(graph: Graph<Int>, options: Options) {
+  var late: List<Stop> = [:at_once, :after_a_pass, :in_a_later_tier, :by_the_limit]
   for _ in 0..attempts {
-    began = Clock.monotonic()
-    _ = graph.find_communities(Options { max_passes: 1 })
-    between = Clock.monotonic()
-    var asked_count = 0
-    tiers = graph.find_tiers_while(resolutions, Options {}, [], [], _ => {
-      asked_count += 1
-      false
+    one_pass = time_of_one_pass(graph, options)
+    late = late.filter(stop => {
+      wait = wait_after(stop, graph, options)
+      Console.print("{options.objective}, {stop}: {wait.ms()} ms, and a pass took {one_pass.ms()}")
+      wait.float_seconds() > max_ratio * one_pass.float_seconds()
     })
 
-    (wait, one_pass) = (Clock.monotonic() - between, between - began)
-    Console.print("waited {wait.ms()} ms, and a pass took {one_pass.ms()}")
-    if asked_count != 1 { fail Broken { rule: "the callback isn't asked after a no" } }
-    are_untouched = tiers.all(tier => {
-      tier.summaries.size == node_count and tier.scores.size == 1 and not tier.has_converged
-    })
-
-    if tiers.size != 50 or not are_untouched { fail Broken { rule: "every tier is single nodes" } }
-    if wait.float_seconds() <= max_ratio * one_pass.float_seconds() { return }
+    if late.is_empty() { return }
   }
 
   fail Broken { rule: "a stopped search returns promptly" }
+}
+
+fn main() {
+  for is_weighted in [false, true] {
+    graph = random_graph(is_weighted)
+    check_stops(graph, Options { objective: :constant_potts })
+    check_stops(graph, Options { objective: :modularity })
+  }
 }
