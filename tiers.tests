@@ -251,9 +251,7 @@ test "the callback is asked before each pass, until its first no" (seed: Int, st
   }
 }
 
-test "a summary describes its community" (seed: Int, weights: Weights, stop: Stop) {
-  drawn = sample_with(weights, seed)
-  tiers = tiers_of(drawn, seed, stop, each(1, least_size_for(seed)))
+fn expect_true_summaries(tiers: [Tier<Text>], drawn: Sample) {
   for at, tier in tiers {
     communities = tier.communities()
     expect tier.summaries.size == communities.size
@@ -269,5 +267,40 @@ test "a summary describes its community" (seed: Int, weights: Weights, stop: Sto
         leaving_weight: weight_by_ends[1],
       }
     }
+  }
+}
+
+test "a summary describes its community" (seed: Int, weights: Weights, stop: Stop) {
+  drawn = sample_with(weights, seed)
+  expect_true_summaries(tiers_of(drawn, seed, stop, each(1, least_size_for(seed))), drawn)
+}
+
+test "after a no, each tier has the same communities, their true weights and its own score" (
+  seed: Int,
+  weights: Weights,
+) {
+  drawn = sample_with(weights, seed)
+  graph = graph_of(drawn)
+  yes_count = each(0, 1, 3)
+  var asked = List<TierProgress>()
+  tiers = graph.find_tiers_while(
+    resolutions_of(drawn),
+    options_of(drawn, seed, :when_done),
+    start_of(drawn),
+    borders_of(groups_in(drawn, seed)),
+    progress => {
+      asked.push(progress)
+      asked.size <= yes_count
+    },
+    each(1, least_size_for(seed)),
+  )
+
+  expect_true_summaries(tiers, drawn)
+  stopped = asked[asked.size - 1].tier
+  for tier in tiers[stopped + 1..] {
+    options = Options { objective: drawn.objective, resolution: tier.resolution }
+    bits = graph.score(tier.communities(), options).bits()
+    expect tier.communities() == tiers[stopped].communities() and not tier.has_converged
+    expect tier.score().bits() == bits and tier.scores.map(score => score.bits()) == [bits]
   }
 }
