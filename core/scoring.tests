@@ -1,4 +1,4 @@
-import ./samples { sample, uneven_sample, whole }
+import ./samples { extreme_sample, sample, uneven_sample, whole }
 
 fn score(edges: [Edge], labels: [u32], objective: Objective, resolution: F64) -> F64 {
   scoring = Scoring.new(labels.size, edges, objective, resolution)
@@ -38,6 +38,14 @@ test "the better of two partitions never scores lower, however little it gains" 
     order = drawn.exact_score(moved).0.compare(exact_before)
     expect (order < 0 or after >= before) and (order > 0 or after <= before)
   }
+}
+
+test "scoring at many resolutions gives the same bits as scoring at each" (seed: Int) {
+  drawn = each(sample(seed), uneven_sample(seed), extreme_sample(seed))
+  resolutions = [0.0, 5e-324, 0.3, 1.0, 1.5, 2.0, 50.0, 1e101, F64.max_value()]
+  found = scores_at(drawn.edges, Partition.of(drawn.labels), drawn.objective, resolutions)
+  expect found.map(each_score => each_score.bits())
+    == resolutions.map(at => score(drawn.edges, drawn.labels, drawn.objective, at).bits())
 }
 
 test "modularity doesn't depend on the unit of weight" {
