@@ -24,6 +24,8 @@ None.
 12. Without a least size, nothing is folded, and no time is spent on folding.
 13. A later tier's passes never split my community into parts that score exactly what it would whole,
     going by the weights and the resolution as I gave them.
+14. A tier that repeats the one before has the same communities, with their true weights and their
+    score at its own resolution.
 
 ## Other rules that a user would notice
 - A pass is one whole Leiden iteration: local moving, refinement and aggregation, repeated on ever
@@ -79,6 +81,8 @@ Of a tiered search:
 - The callback is asked before each pass, so not once a tier has converged or reached the limit. After
   one no it isn't asked again. That tier keeps what it has, and the later ones repeat it, each scored
   at its own resolution. None of these has converged.
+- The tiers after a no, or after tier 0 with a limit of no passes, take little more time than writing
+  them out. With ten edges for each node, 50 of them take about one ordinary pass at most.
 - Each community has its parent's number (none in tier 0), the weight of its own edges and that of
   the edges that leave it. Those are running sums in the caller's units, in which a self-loop counts
   once. One that's too large for a float is infinity.

@@ -113,7 +113,6 @@ pub fn Graph.find_tiers_while(
   first = @partition_of(start)
   @check_within_groups(start, groups)
 
-  var may_continue = true
   outcomes = search_tiers(
     @edges,
     options.objective,
@@ -122,23 +121,33 @@ pub fn Graph.find_tiers_while(
     first,
     options.seed,
     options.tolerance,
+    options.max_passes,
     least_size,
     (tier, scores) => {
       pass_count = scores.size - 1
-      if pass_count == options.max_passes or not may_continue { return false }
-      may_continue = should_continue(TierProgress { tier, pass_count, score: scores[pass_count] })
-      may_continue
+      should_continue(TierProgress { tier, pass_count, score: scores[pass_count] })
     },
   )
 
   nodes = Frozen.of(@nodes)
-  tiers = outcomes.map(outcome => {
-    TierOutcome { resolution, partition, summaries, score, scores, has_converged } = outcome
-    Tier { nodes, partition, own_score: score, resolution, summaries, scores, has_converged }
-  })
+  spec all = outcomes
+  var tiers = List<Tier<Node>>()
+  for at, outcome in take outcomes {
+    // So all that's known of the outcomes is known of the tiers.
+    invariant identical(tiers.map(tier => tier.outcome()), all[..at])
 
-  // So all that's known of the outcomes is known of the tiers.
-  prove identical(tiers.map(tier => tier.outcome()), outcomes)
+    TierOutcome { resolution, partition, summaries, score, scores, has_converged } = take outcome
+    tiers.push(Tier {
+      nodes,
+      partition,
+      own_score: score,
+      resolution,
+      summaries,
+      scores,
+      has_converged,
+    })
+  }
+
   tiers
 }
 

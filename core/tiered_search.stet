@@ -8,7 +8,7 @@ import ./connectivity {
 import ./edge { Edge, are_among }
 import ./folding { fold_tiny }
 import ./partition { Partition }
-import ./scoring { Objective, Scoring }
+import ./scoring { Objective, Scoring, scores_at }
 import ./search { never_fall, search }
 import ./splitting { Parents }
 import ./summary { Summary, has_parents, summarize }
@@ -25,7 +25,7 @@ pub data TierOutcome {
 } where scores.size > 0
 
 // Nodes with different `groups` are never joined. Before each pass, `should_continue` is given the
-// tier's number and its scores so far.
+// tier's number and its scores so far. After a no, the later tiers repeat that one.
 pub fn search_tiers(
   edges: [Edge],
   objective: Objective,
@@ -34,6 +34,7 @@ pub fn search_tiers(
   start: Partition,
   seed: Int,
   tolerance: F64,
+  max_passes: Size?,
   least_size: Size,
   should_continue: fn(Size, [F64]) -> Bool,
 ) -> List<TierOutcome> {
@@ -54,7 +55,7 @@ pub fn search_tiers(
       and (at == 0 or identical(tier.scores[0], scoring.score(edges, result[at - 1].partition)))
   }
 
-  var tiers = List<TierOutcome>()
+  var tiers = List<TierOutcome>(), is_stopped = max_passes == 0
   for tier, resolution in resolutions {
     invariant tiers.size == tier and are_tiers(tiers, edges, groups)
     invariant every done in tiers { done.partition.labels.size == groups.size }
@@ -79,7 +80,11 @@ pub fn search_tiers(
       seed,
       tolerance,
       least_size,
-      so_far => should_continue(tier, so_far),
+      so_far => {
+        if so_far.size - 1 == max_passes { return false }
+        is_stopped = not should_continue(tier, so_far)
+        not is_stopped
+      },
     )
 
     summaries = summarize(edges, partition, if is_later { first } else { none })
@@ -89,9 +94,36 @@ pub fn search_tiers(
     prove if is_later { next.divides(first) }
     prove next.is_sound(edges, groups)
     tiers.push(next)
+    if is_stopped {
+      tiers.append(repeats_of(tiers[tier], edges, objective, resolutions[tier + 1..]))
+      break
+    }
   }
 
   tiers
+}
+
+// The tiers that follow `last` if they run no pass. Only their scores and parents are new, so this
+// takes far less time than setting up a search for each.
+fn repeats_of(
+  last: TierOutcome,
+  edges: [Edge],
+  objective: Objective,
+  resolutions: [F64],
+) -> List<TierOutcome> {
+  proved require are_among(edges, last.partition.labels.size)
+
+  scores = scores_at(edges, last.partition, objective, resolutions)
+  List.filled_by(resolutions.size, at => TierOutcome {
+    resolution: resolutions[at],
+    partition: last.partition,
+    summaries: List.filled_by(last.summaries.size, parent => {
+      Summary { ..last.summaries[parent], parent }
+    }),
+    score: scores[at],
+    scores: [scores[at]],
+    has_converged: false,
+  })
 }
 
 pub spec fn are_tiers(tiers: [TierOutcome], edges: [Edge], groups: [u32]) -> Bool {

@@ -15,8 +15,9 @@ test "each tier is what its passes left, folded as the slow model does" (seed: I
     before,
     seed,
     0.0,
+    max_passes,
     least_size,
-    (_, scores) => scores.size <= max_passes,
+    (_, _) => true,
   )
   for at, tier in tiers {
     scoring = Sample { ..drawn, resolution: tier.resolution }.scoring()
