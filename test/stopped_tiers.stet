@@ -28,7 +28,9 @@ fn random_graph(is_weighted: Bool) -> Graph<Int> {
   graph
 }
 
-// The time from the no to the answer. If no pass runs, it's that of the whole call.
+// How much longer the call takes than the tiers that ran a pass would by themselves. The callback
+// can't time its own no, since the search is only proved to end for one that can't wait for a
+// clock.
 fn wait_after(stop: Stop, graph: Graph<Int>, options: Options) -> Duration {
   (max_passes, yes_count) = match stop {
     :at_once => (2, 0)
@@ -38,14 +40,19 @@ fn wait_after(stop: Stop, graph: Graph<Int>, options: Options) -> Duration {
   }
 
   resolutions = List.filled_by(tier_count, at => F64(at + 1))
-  var asked_count = 0, began = Clock.monotonic()
+  began = Clock.monotonic()
+  if yes_count > 0 {
+    _ = graph.find_tiers(resolutions[..yes_count], Options { ..options, max_passes: 1 })
+  }
+
+  between = Clock.monotonic()
+  var asked_count = 0
   tiers = graph.find_tiers_while(resolutions, Options { ..options, max_passes }, [], [], _ => {
-    if asked_count > 0 { began = Clock.monotonic() }
     asked_count += 1
     asked_count <= yes_count
   })
 
-  wait = Clock.monotonic() - began
+  wait = (Clock.monotonic() - between) - (between - began)
   if asked_count != yes_count + Int(stop != :by_the_limit) {
     fail Broken { rule: "the callback is asked until its first no" }
   }
