@@ -54,6 +54,10 @@ fn cluster<Node: Key + Copy + Owned>(a: Node, b: Node, lone: Node) {
       and graph.find_tiers([0.5, 9.0]).map(tier => tier.score()) == [types.score(), subtypes.score()]
   if not are_tiers_right { panic("the tiers are wrong") }
 
+  deadline = Clock.monotonic()
+  late = graph.find_tiers_while([0.5, 9.0], Options {}, [], [], _ => Clock.monotonic() < deadline)
+  if late.map(tier => tier.summaries.size) != [3, 3] { panic("the stopped tiers are wrong") }
+
   folded = graph.find_tiers([9.0], least_size: 2)[0]
   if folded.communities() != [[a, b], [lone]] { panic("the folded tier is wrong") }
 }
