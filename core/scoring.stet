@@ -109,7 +109,13 @@ pub fn scores_at(
   heaviest = heaviest_weight(edges)
   var exponent = exponent_for(heaviest, objective, first), scores = List<F64>()
   var sums = Sums.of(edges, partition, objective, exponent)
-  for resolution in resolutions {
+  for done, resolution in resolutions {
+    invariant identical(sums, Sums.of(edges, partition, objective, exponent))
+    invariant scores.size == done and every at, score in scores {
+      scoring = Scoring.new(partition.labels.size, edges, objective, resolutions[at])
+      identical(score, scoring.score(edges, partition))
+    }
+
     needed = exponent_for(heaviest, objective, resolution)
     if needed != exponent {
       (exponent, sums) = (needed, Sums.of(edges, partition, objective, needed))

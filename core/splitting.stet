@@ -49,7 +49,12 @@ fn rejoined(communities: Partition, parts: Partition, stays_whole: [Bool]) -> Pa
   // A community that stays whole takes the label of any one of its parts.
   parents = parts.parents_in(communities)
   var whole_labels = List.filled(communities.count, u32(0))
-  for part, parent in parents { whole_labels[parent] = u32(part) }
+  for part, parent in parents {
+    invariant whole_labels.size == communities.count
+    invariant every label in whole_labels { label == 0 or label < parts.count }
+
+    whole_labels[parent] = u32(part)
+  }
 
   labels = List.filled_by(parts.count, part => {
     if stays_whole[parents[part]] { whole_labels[parents[part]] } else { u32(part) }
