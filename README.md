@@ -68,6 +68,9 @@ resolution 5, score 6
 An ordinary search at 5 would put c with d, across the two types. If you've already named some types,
 pass them as in `borders: [["c", "d"]]`, and no community will cross them.
 
+A later tier's passes only split a community if its parts score more than it does whole. In a tie it
+stays whole, by either score and in any unit of weight.
+
 Tiers aren't levels:
 
 | | Levels | Tiers |
@@ -174,6 +177,17 @@ A tier takes about as long as an ordinary search, however many communities or bo
 are. Two tiers of 100,000 nodes with 600,000 edges and clear communities take under half a second.
 Whatever the least size, folding a tier takes at most about as long as one ordinary pass.
 
+## Deadlines
+Your callback is only asked between passes, so a deadline can be overrun by the sum of these:
+- **The work until it's next asked.** That's a pass, or two for a later tier's first. Between tiers it
+  includes folding one and setting up the next.
+- **The wait after the no.** The stopped tier is folded, if you asked for that and it ran a pass, and
+  each later tier is copied from it and scored. That grows with the nodes times the resolutions that
+  are left. With 200,000 nodes, two million edges and 50 resolutions, it's about one ordinary pass at
+  most, by either score.
+
+So on such a graph, leave time for about three ordinary passes, and for folding.
+
 ## What's proved
 The proofs are checked for nodes that are Int or Text, and rely on the claims of Stet's own
 union-find, Set and random numbers. In them, a score is whatever the package computes. That it follows
@@ -243,13 +257,16 @@ doesn't use the claims that prove that they do.
 - The search stops when `tolerance`, `max_passes` or your callback says to, and no sooner.
 - The same input and seed give the same answer. Six answers and one list of tiers are recorded, down
   to the bits of their scores, and both plain and optimized builds have to repeat them.
-- A tier splits a community only if its parts score at least as much as it would whole. This is tested
-  for each community against exact arithmetic, on graphs of up to 24 nodes with weights from the
-  smallest float to the largest. It allows for rounding of 10^-12 of the weight that the split cuts.
-  Folded tiers are tested too, and each split is weighed again after folding.
+- A later tier's passes split a community only if its parts score more than it would whole. This is
+  tested for each community against exact arithmetic, on graphs of up to 24 nodes with weights from
+  the smallest float to the largest, and on generated ties. A resolution that's 10^-13 of itself past
+  such a tie has to split it. Each split is weighed again after folding, where it may tie, or lose
+  10^-12 of the weight that it cuts.
 - On small generated graphs: without borders or folding, tier 0 is an ordinary search. Folded or not,
-  more resolutions don't change the earlier tiers, the summaries' weights are right, and the callback
-  is asked just when it should be.
+  more resolutions don't change the earlier tiers, the summaries' weights are right, even in the tiers
+  after a no, and the callback is asked just when it should be.
+- A stopped search returns promptly. With 200,000 nodes, two million edges and 50 resolutions, the
+  tiers that run no pass may take 1.5 times as long as an ordinary search of one pass by that score.
 - Which communities are folded, in what order and into which neighbors. The proofs would allow folding
   nothing, or too much. It's compared with a slow, exact model on graphs of up to 24 nodes. A path of
   200,000 nodes and six shapes of 100,000 are timed, and have to be left with no tiny community that
