@@ -129,7 +129,7 @@ Weights are positive and finite. Repeated edges add up, and self-loops are allow
 | `communities()`, `community_of(node)` | The answer, as lists of nodes or as one node's position among those lists. |
 | `level_count()`, `communities_at(level)`, `community_at(level, node)` | The nested levels. Level 0 is the finest, and the last is the answer. |
 | `score()`, `scores` | The answer's score, and the scores before the first pass and after each one. |
-| `has_converged` | False if you stopped the search early. |
+| `has_converged` | False if you stopped the search early. True doesn't mean that the answer is the best. |
 
 | On a `Tier` | What it gives |
 |-|-|
@@ -163,6 +163,15 @@ communities:
 
 Self-loops and very heavy edges can make up most of a score. `tolerance` is a share of the whole, so
 lower it for such a graph, or the search may end after one pass.
+
+## A converged answer can be far from the best
+`has_converged` only means that the last pass gained next to nothing. Take two cliques of 20 with
+weights of 1, and join each node to its twin in the other by an edge of 1.1. The search pairs up the
+twins and converges with a modularity of 0.005, where the two cliques score 0.445. Other seeds may not
+help: each from 0 to 99 gives those pairs.
+
+So if you suspect some groups, compare `graph.score(groups, options)` with the answer's score, or pass
+them as the `start`. A search that starts from the two cliques keeps them.
 
 ## Speed
 Each sweep over the nodes takes time in proportion to the nodes and edges. On one core, a million

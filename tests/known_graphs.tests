@@ -112,6 +112,23 @@ test "a search that starts from the best factions keeps them" {
   expect found.scores == [graph.score(best_factions), graph.score(best_factions)]
 }
 
+test "two cliques with twinned nodes can be scored, and a search that starts from them keeps them" {
+  var graph = Graph<Int>.new()
+  for a in 0..20 {
+    for b in a + 1..20 {
+      graph.add_edge(a, b)
+      graph.add_edge(20 + a, 20 + b)
+    }
+
+    graph.add_edge(a, 20 + a, 1.1)
+  }
+
+  cliques = [0, 20].map(first => List.filled_by(20, at => first + at))
+  found = graph.find_communities(Options { seed: each(0..100) }, cliques)
+  expect in_order(found.communities()) == cliques and found.score() == graph.score(cliques)
+  expect found.score().is_near(380.0 / 402.0 - 0.5, 1e-15)
+}
+
 test "a node that a partition leaves out is alone, and an empty community is ignored" {
   options = Options { objective: :constant_potts, resolution: 0.25 }
   expect karate_club().score([[2, 1, 0], [], [32, 33]], options) == 4.0 - 0.25 * 4.0
