@@ -147,7 +147,7 @@ that crosses one.
 | `objective` | `:modularity` | Or `:constant_potts`. |
 | `resolution` | `1.0` | At least 0. A higher one gives more and smaller communities. |
 | `seed` | `0` | Another seed may give another answer. |
-| `tolerance` | `0.0001` | The search ends when a pass raises the score by no more than this share of it. |
+| `tolerance` | `0.0001` | The search ends when a pass raises the score by no more than this share of it. With 0, the passes can run to thousands and grow with the graph, so bound them by `max_passes` or a callback. |
 | `max_passes` | none | The search also ends after this many passes. |
 
 ## Scores
@@ -162,7 +162,13 @@ communities:
   weight. With weights of 1, the default of 1 leaves every node alone.
 
 Self-loops and very heavy edges can make up most of a score. `tolerance` is a share of the whole, so
-lower it for such a graph, or the search may end after one pass.
+lower it for such a graph, or the search may end after one pass. That goes for tiers too.
+
+With a `tolerance` of 0, the search goes on while there's any gain. The passes can then run to
+thousands, and grow with the graph. Take a path where the edge from i − 1 to i weighs i, by the constant
+Potts model at half the number of nodes: 10,000 nodes take 1,451 passes, and 20,000 take 2,768. To bound
+the passes, set `max_passes`, stop the search from a callback, or keep the tolerance above 0. The default
+takes 27 passes on the longer path, and scores 2.5% less.
 
 ## A converged answer can be far from the best
 `has_converged` only means that the last pass gained next to nothing. Take two cliques of 20 with
@@ -184,7 +190,9 @@ search by modularity can take three times as long.
 
 A tier takes about as long as an ordinary search, however many communities or border groups there
 are. Two tiers of 100,000 nodes with 600,000 edges and clear communities take under half a second.
-Whatever the least size, folding a tier takes at most about as long as one ordinary pass.
+Folding a tier usually takes less than one ordinary pass, but can take several, since it may read an
+edge again each time that a tiny community doubles in size. On a graph of 2,048 nodes and two million
+edges that's built to make it do so, a least size of 2,048 adds about a second, or six ordinary passes.
 
 ## Deadlines
 Your callback is only asked between passes, so a deadline can be overrun by the sum of these:

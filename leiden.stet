@@ -38,7 +38,8 @@ pub data Options {
   resolution: F64 = 1.0,
   seed: Int = 0,
   // The search ends when a pass raises the score by no more than this share of it. With 0 it goes
-  // on while there's any gain, which can take hundreds of passes.
+  // on while there's any gain, so the passes can run to thousands, and grow with the graph. To
+  // bound them, set `max_passes` or stop the search from a callback.
   tolerance: F64 = 0.0001,
   // The search also ends after this many passes.
   max_passes: Size? = none,
