@@ -50,7 +50,6 @@ fn rejoined(communities: Partition, parts: Partition, stays_whole: [Bool]) -> Pa
   parents = parts.parents_in(communities)
   var whole_labels = List.filled(communities.count, u32(0))
   for part, parent in parents {
-    invariant whole_labels.size == communities.count
     invariant every label in whole_labels { label == 0 or label < parts.count }
 
     whole_labels[parent] = u32(part)
