@@ -203,7 +203,7 @@ Your callback is only asked between passes, so a deadline can be overrun by the 
   are left. With 200,000 nodes, two million edges and 50 resolutions, it's about one ordinary pass at
   most, by either score.
 
-So on such a graph, leave time for about three ordinary passes, and for folding.
+So on such a graph, leave time for three or four ordinary passes, and for folding.
 
 ## What's proved
 The proofs are checked for nodes that are Int or Text, and rely on the claims of Stet's own
