@@ -1,7 +1,7 @@
 // Graphs whose folded tiers are known, seen as a user of the package sees them.
 
 import leiden { Graph, Options }
-import ./known_tiers { graph_of, potts, weights_in, written }
+import ./helpers { graph_of, potts, weights_in, written }
 
 // Two triangles, and a node x that's too loosely tied to join either.
 fn with_crumb(x_to_d: F64 = 1.5, first_node: Str = "a") -> Graph<Text> {

@@ -1,12 +1,7 @@
 // Graphs whose best tiers are known, seen as a user of the package sees them.
 
-import leiden { Graph, Options, Place, Summary, Tier, TierProgress }
-
-pub fn graph_of(edges: [(Text, Text, F64)]) -> Graph<Text> {
-  var graph = Graph<Text>.new()
-  for (a, b, weight) in edges { graph.add_edge(a, b, weight) }
-  graph
-}
+import leiden { Graph, Options, Place, Summary, TierProgress }
+import ./helpers { graph_of, potts, weights_in, written }
 
 // Two triangles, joined by an edge that's heavier than the others at its ends.
 fn triangles() -> Graph<Text> {
@@ -19,13 +14,6 @@ fn triangles() -> Graph<Text> {
     ("d", "f", 4.0),
     ("e", "f", 8.0),
   ])
-}
-
-pub fn potts(seed: Int) -> Options { Options { objective: :constant_potts, seed } }
-
-// Writes each tier as in "ab c d ef".
-pub fn written(tiers: [Tier<Text>]) -> List<Text> {
-  tiers.map(tier => tier.communities().map(nodes => nodes.join("")).join(" "))
 }
 
 test "each tier splits the one before, where a separate search wouldn't nest" {
@@ -149,10 +137,6 @@ test "each community has a parent, and the weights of its own edges and of those
   expect tiers[0].summaries == [Summary { parent: none, own_weight: 38.0, leaving_weight: 0.0 }]
   expect tiers[2].summaries.map(summary => summary.parent) == [0, 0, 1, 1]
   expect weights_in(tiers[2]) == [(8.0, 8.0), (0.0, 14.0), (0.0, 14.0), (8.0, 8.0)]
-}
-
-pub fn weights_in(tier: Tier<Text>) -> List<(F64, F64)> {
-  tier.summaries.map(summary => (summary.own_weight, summary.leaving_weight))
 }
 
 test "a self-loop counts once" {

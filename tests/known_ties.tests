@@ -1,7 +1,7 @@
 // Communities that score exactly the same whole as split, seen as a user of the package sees them.
 
 import leiden { Graph, Options, Summary, Tier }
-import ./known_tiers { potts, written }
+import ./helpers { potts, written }
 
 fn clique(size: Int, weight: F64) -> Graph<Text> {
   var graph = Graph<Text>.new()
