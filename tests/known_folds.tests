@@ -43,6 +43,21 @@ test "a tie goes to the earlier neighbor, and folded communities are numbered af
   expect tiers[0].community_of("d") == 0 and tiers[0].community_of("a") == 1
 }
 
+test "a tie goes to the smaller neighbor, even if it's the later one" {
+  graph = graph_of([
+    ("a", "b", 4.0),
+    ("a", "c", 4.0),
+    ("b", "c", 4.0),
+    ("p", "q", 4.0),
+    ("x", "a", 0.5),
+    ("x", "p", 0.5),
+  ])
+
+  tiers = graph.find_tiers([1.0], potts(each(0..100)), least_size: 2)
+  expect written(tiers) == ["abc pqx"] and tiers[0].score() == 10.5
+  expect weights_in(tiers[0]) == [(12.0, 0.5), (4.5, 0.5)]
+}
+
 test "the smallest goes first, and a joined community that's still tiny is folded too" {
   graph = graph_of([
     ("a", "b", 8.0),
@@ -87,6 +102,17 @@ test "a tier that ran no pass isn't folded" {
   options = Options { ..potts(each(0..100)), max_passes: 0 }
   tiers = with_crumb().find_tiers([1.0], options, least_size: 2)
   expect written(tiers) == ["a b c d e f x"] and tiers[0].score() == 0.0
+}
+
+test "after a no at once, every tier is the start's pieces, unfolded" {
+  graph = graph_of([("a", "b", 4.0), ("b", "c", 1.0), ("c", "d", 2.0)])
+  (resolutions, options) = ([1.0, 4.0, 1024.0], potts(each(0..100)))
+  tiers = graph.find_tiers_while(resolutions, options, [["a", "b", "d"]], [], _ => false, 3)
+  expect written(tiers) == ["ab c d", "ab c d", "ab c d"]
+  expect tiers.map(tier => tier.score()) == [3.0, 0.0, -1020.0]
+  expect tiers.all(tier => weights_in(tier) == [(4.0, 1.0), (0.0, 3.0), (0.0, 2.0)])
+  expect tiers[1..].all(tier => tier.summaries.map(summary => summary.parent) == [0, 1, 2])
+  expect not tiers.any(tier => tier.has_converged)
 }
 
 test "a tier that was stopped early is folded" {

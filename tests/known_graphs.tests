@@ -1,6 +1,7 @@
 // Graphs whose best communities are known, seen as a user of the package sees them.
 
 import leiden { Graph, Options, Place, Progress }
+import ./helpers { graph_of }
 
 // Zachary's karate club (1977).
 const friendships = """
@@ -185,6 +186,26 @@ test "the search ends at the first pass that gains no more than the tolerance" {
 test "a tolerance that's negative or not finite is refused" {
   tolerance = each(-0.1, F64.nan(), F64.infinity())
   expect karate_club().find_communities(Options { tolerance }) fails :bad_tolerance(_)
+}
+
+test "of several faults, a search reports the tolerance, then the resolution, then the start" {
+  graph = graph_of([("a", "b", 1.0)])
+  var options = Options { resolution: -1.0, tolerance: -1.0, seed: each(0..100) }
+  expect graph.find_communities(options, [["z"]]) fails :bad_tolerance(_)
+  options.tolerance = 0.0
+  expect graph.find_communities(options, [["z"]]) fails :bad_resolution(_)
+  options.resolution = 1.0
+  expect graph.find_communities(options, [["z"]]) fails :unknown_node(Place {
+    community: 0,
+    position: 0,
+  })
+}
+
+test "scoring reports the resolution before the communities, and ignores the tolerance" {
+  graph = graph_of([("a", "b", 1.0)])
+  options = Options { tolerance: -1.0, seed: each(0..100) }
+  expect graph.score([["z"]], Options { ..options, resolution: -1.0 }) fails :bad_resolution(_)
+  expect graph.score([], options) == -0.5
 }
 
 test "one very heavy edge doesn't stop the constant Potts model from finding the other groups" {

@@ -119,6 +119,55 @@ test "bad borders are refused with their place, and so is a start that crosses o
   )
 }
 
+test "faults are reported in order: resolutions, tolerance, borders, start and crossing" {
+  graph = graph_of([("a", "b", 1.0)])
+  var options = Options { tolerance: -1.0, seed: each(0..100) }
+  var start: List<List<Text>> = [["a", "b"], ["y"]], borders: List<List<Text>> = [["a"], ["z"]]
+  expect graph.find_tiers([2.0, 1.0], options, start, borders) fails :bad_resolution_at(1)
+  expect graph.find_tiers([1.0, 2.0], options, start, borders) fails :bad_tolerance(_)
+
+  options.tolerance = 0.0
+  expect graph.find_tiers([1.0, 2.0], options, start, borders) fails :unknown_border_node(Place {
+    community: 1,
+    position: 0,
+  })
+
+  borders = [["a"]]
+  expect graph.find_tiers([1.0, 2.0], options, start, borders) fails :unknown_node(Place {
+    community: 1,
+    position: 0,
+  })
+
+  start = [["a", "b"]]
+  expect graph.find_tiers([1.0, 2.0], options, start, borders) fails :crosses_border(Place {
+    community: 0,
+    position: 1,
+  })
+}
+
+test "an edge that crosses a border counts in the scores and the weights" {
+  graph = graph_of([("a", "b", 1.0), ("b", "c", 6.0), ("c", "d", 1.0)])
+  tiers = graph.find_tiers([1.0, 5.0], Options { seed: each(0..100) }, borders: [["a", "b"]])
+  expect written(tiers) == ["ab cd", "a b c d"]
+  expect tiers.map(tier => tier.score()) == [-0.25, -1.953125]
+  expect weights_in(tiers[0]) == [(1.0, 6.0), (1.0, 6.0)]
+  expect weights_in(tiers[1]) == [(0.0, 1.0), (0.0, 7.0), (0.0, 7.0), (0.0, 1.0)]
+  expect tiers[1].summaries.map(summary => summary.parent) == [0, 0, 1, 1]
+}
+
+test "an answer stays as it was when its graph grows" {
+  var graph = graph_of([("a", "b", 1.0)])
+  options = Options { seed: each(0..100) }
+  (found, tiers) = (graph.find_communities(options), graph.find_tiers([1.0, 3.0], options))
+  graph.add_edge("b", "c", 5.0)
+  expect found.communities() == [["a", "b"]] and found.score() == 0.0
+  expect written(tiers) == ["ab", "a b"] and tiers.map(tier => tier.score()) == [0.0, -1.5]
+  expect found.community_of("c") is none and tiers.all(tier => tier.community_of("c") is none)
+
+  again = graph.find_communities(options)
+  expect again.communities() == [["a", "b", "c"]] and again.score() == 0.0
+}
+
 test "after the callback says no, the later tiers repeat the one that it stopped" {
   var seen = List<TierProgress>()
   tiers = triangles().find_tiers_while([0.25, 1.0, 5.0], potts(each(0..100)), [], [], progress => {

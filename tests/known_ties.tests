@@ -54,6 +54,14 @@ test "a tie stays whole while another community splits" {
   expect tiers[1].summaries.map(summary => summary.parent) == [0, 1, 1]
 }
 
+test "a tied group may come apart when its community's split gains overall" {
+  var graph = clique(7, 0.1)
+  graph.add_edge("0", "a", 0.01)
+  graph.add_edge("a", "b", 1.0)
+  expect written(graph.find_tiers([0.0, 0.1], potts(each(0..100))))
+    == ["0123456ab", "0 1 2 3 4 5 6 ab"]
+}
+
 test "a split with a small but clear gain is made, just past a tie" {
   tiers = clique(7, 0.1).find_tiers([0.05, 0.1, 0.1000001], potts(each(0..100)))
   expect counts(tiers) == [1, 1, 7]
