@@ -13,7 +13,7 @@ import ./core/connectivity { Levels, connected_pieces, is_hierarchy, lies_inside
 import ./core/edge { Edge, all_nodes, are_among, max_nodes, node_number }
 import ./core/partition { Partition, same_groups_are_equal }
 import ./core/scoring { Scoring }
-import ./core/search { Outcome, never_fall, search }
+import ./core/search { Outcome, Settings, never_fall, search }
 import ./core/summary
 import ./core/tiered_search { TierOutcome, are_tiers, is_folded, search_tiers }
 
@@ -43,6 +43,10 @@ pub data Options {
   tolerance: F64 = 0.0001,
   // The search also ends after this many passes.
   max_passes: Size? = none,
+}
+
+fn Options.settings(self) -> Settings {
+  Settings { seed: @seed, tolerance: @tolerance, max_passes: @max_passes }
 }
 
 // Where a node is in a list of communities, as in `communities[community][position]`.
@@ -218,12 +222,10 @@ pub fn Graph.find_communities_while(
     @scoring(options),
     @partition_of(start),
     should_split: false,
-    options.seed,
-    options.tolerance,
+    options.settings(),
     scores => {
       pass_count = scores.size - 1
-      pass_count != options.max_passes
-        and should_continue(Progress { pass_count, score: scores[pass_count] })
+      should_continue(Progress { pass_count, score: scores[pass_count] })
     },
   )
 

@@ -119,9 +119,7 @@ pub fn Graph.find_tiers_while(
     resolutions,
     groups,
     first,
-    options.seed,
-    options.tolerance,
-    options.max_passes,
+    options.settings(),
     least_size,
     (tier, scores) => {
       pass_count = scores.size - 1

@@ -14,6 +14,9 @@ import ./splitting { Parents }
 
 import random
 
+// The seed of a search, and when it ends if its caller doesn't stop it first.
+pub data Settings { seed: Int = 0, tolerance: F64 = 0.0, max_passes: Size? = none }
+
 pub data Outcome {
   levels: Levels,
   // The score before the first pass, and after each one.
@@ -32,12 +35,11 @@ pub fn search(
   scoring: Scoring,
   start: Partition,
   should_split: Bool,
-  seed: Int,
-  tolerance: F64,
+  settings: Settings,
   should_continue: fn([F64]) -> Bool,
 ) -> Outcome {
   proved require are_among(edges, start.labels.size) and scoring.masses.size == start.labels.size
-  proved require are_among(usable, start.labels.size) and tolerance >= 0.0
+  proved require are_among(usable, start.labels.size) and settings.tolerance >= 0.0
   claim terminates
   claim result.scores.size > 0
   claim is_hierarchy(result.levels, usable, start.labels.size)
@@ -67,9 +69,9 @@ pub fn search(
 
   network = Network.of(usable, scoring)
   parents = if should_split { Parents { communities: start, edges, scoring } } else { none }
-  var rng = random.new(seed), best = Candidate.of(edges, usable, scoring, [start])
+  var rng = random.new(settings.seed), best = Candidate.of(edges, usable, scoring, [start])
   var scores: List<F64> = [best.score], has_converged = false
-  while not has_converged and should_continue(scores) {
+  while not has_converged and scores.size - 1 != settings.max_passes and should_continue(scores) {
     // `best` is one of the candidates so far, and none of the others scored more.
     invariant best.is_sound(usable, scoring)
     invariant identical(best.score, scoring.score(edges, best.partition))
@@ -92,7 +94,7 @@ pub fn search(
     // Rounding can make a move that loses a little look like a gain.
     if next.score >= best.score { best = next }
     scores.push(best.score)
-    has_converged = not is_progress(before, best.quality, tolerance)
+    has_converged = not is_progress(before, best.quality, settings.tolerance)
   }
 
   levels = connected_levels(start.labels.size, usable, best.proposals)

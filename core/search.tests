@@ -19,8 +19,7 @@ test "a pass can leave a community in pieces, and the next begins from those pie
     scoring,
     Partition.singletons(6),
     false,
-    0,
-    0.0,
+    Settings {},
     scores => scores.size <= 2,
   )
   expect outcome.levels == connected_levels(6, edges, second)
@@ -37,7 +36,7 @@ test "a pass that rounding leaves with a lower score is dropped" {
   score = scoring.score(edges, start)
   expect (score - scoring.score(edges, proposals[proposals.size - 1])).is_near(1e-12, 1e-15)
 
-  outcome = search(edges, edges, scoring, start, false, 0, 0.0, _ => true)
+  outcome = search(edges, edges, scoring, start, false, Settings {}, _ => true)
   expect outcome.levels == [start] and outcome.scores == [score, score] and outcome.has_converged
 }
 
@@ -45,8 +44,15 @@ test "nodes are only joined along the usable edges, but the score counts every e
   edges = edges_of([(0, 1, 1.0), (1, 2, 6.0), (2, 3, 1.0)])
   scoring = Scoring.new(4, edges, :modularity, 1.0)
   usable = [edges[0], edges[2]]
-  outcome =
-    search(edges, usable, scoring, Partition.singletons(4), false, each(0..10), 0.0, _ => true)
+  outcome = search(
+    edges,
+    usable,
+    scoring,
+    Partition.singletons(4),
+    false,
+    Settings { seed: each(0..10) },
+    _ => true,
+  )
   expect outcome.levels == [Partition.of([0, 0, 1, 1])]
   expect outcome.scores.last() == 2.0 / 8.0 - 2.0 * 0.25
 }

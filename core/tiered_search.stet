@@ -9,7 +9,7 @@ import ./edge { Edge, are_among }
 import ./folding { fold_tiny }
 import ./partition { Partition }
 import ./scoring { Objective, Scoring, scores_at }
-import ./search { never_fall, search }
+import ./search { Settings, never_fall, search }
 import ./splitting { Parents }
 import ./summary { Summary, has_parents, summarize }
 
@@ -32,14 +32,12 @@ pub fn search_tiers(
   resolutions: [F64],
   groups: [u32],
   start: Partition,
-  seed: Int,
-  tolerance: F64,
-  max_passes: Size?,
+  settings: Settings,
   least_size: Size,
   should_continue: fn(Size, [F64]) -> Bool,
 ) -> List<TierOutcome> {
   proved require are_among(edges, start.labels.size) and groups.size == start.labels.size
-  proved require tolerance >= 0.0
+  proved require settings.tolerance >= 0.0
   claim terminates
   claim result.size == resolutions.size
   claim every tier in result { tier.partition.labels.size == groups.size }
@@ -55,7 +53,7 @@ pub fn search_tiers(
       and (at == 0 or identical(tier.scores[0], scoring.score(edges, result[at - 1].partition)))
   }
 
-  var tiers = List<TierOutcome>(), is_stopped = max_passes == 0
+  var tiers = List<TierOutcome>(), is_stopped = settings.max_passes == 0
   for tier, resolution in resolutions {
     invariant tiers.size == tier and are_tiers(tiers, edges, groups)
     invariant every done in tiers { done.partition.labels.size == groups.size }
@@ -77,11 +75,9 @@ pub fn search_tiers(
       Scoring.new(groups.size, edges, objective, resolution),
       first,
       should_split: is_later,
-      seed,
-      tolerance,
+      settings,
       least_size,
       so_far => {
-        if so_far.size - 1 == max_passes { return false }
         is_stopped = not should_continue(tier, so_far)
         not is_stopped
       },
@@ -163,13 +159,12 @@ fn search_within(
   scoring: Scoring,
   start: Partition,
   should_split: Bool,
-  seed: Int,
-  tolerance: F64,
+  settings: Settings,
   least_size: Size,
   should_continue: fn([F64]) -> Bool,
 ) -> (Partition, F64, List<F64>, Bool) {
   proved require are_among(edges, groups.size) and scoring.masses.size == groups.size
-  proved require start.labels.size == groups.size and tolerance >= 0.0
+  proved require start.labels.size == groups.size and settings.tolerance >= 0.0
   proved require if should_split { groups == start.labels and are_connected(edges, groups) }
   claim are_connected(edges, result.0.labels) and lies_inside(result.0.labels, groups)
   claim result.2.size > 0
@@ -188,7 +183,7 @@ fn search_within(
   }
 
   usable = inner_edges(edges, groups)
-  outcome = search(edges, usable, scoring, start, should_split, seed, tolerance, should_continue)
+  outcome = search(edges, usable, scoring, start, should_split, settings, should_continue)
   answer = outcome.levels[outcome.levels.size - 1]
   proof stays_inside(answer.labels, groups, usable, edges)
   prove if should_split { connected_pieces(usable, start) == start } by {

@@ -13,9 +13,7 @@ test "each tier is what its passes left, folded as the slow model does" (seed: I
     resolutions,
     groups,
     before,
-    seed,
-    0.0,
-    max_passes,
+    Settings { seed, max_passes },
     least_size,
     (_, _) => true,
   )
@@ -28,8 +26,7 @@ test "each tier is what its passes left, folded as the slow model does" (seed: I
       scoring,
       before,
       should_split: at > 0,
-      seed,
-      0.0,
+      Settings { seed },
       scores => scores.size <= max_passes,
     )
     expect tier.scores == passes.scores and tier.has_converged == passes.has_converged
