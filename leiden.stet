@@ -13,9 +13,9 @@ import ./core/connectivity { Levels, connected_pieces, is_hierarchy, lies_inside
 import ./core/edge { Edge, all_nodes, are_among, max_nodes, node_number }
 import ./core/partition { Partition, same_groups_are_equal }
 import ./core/scoring { Scoring }
-import ./core/search { Outcome, Settings, never_fall, search }
+import ./core/search { Outcome, Problem, Settings, never_fall, search }
 import ./core/summary
-import ./core/tiered_search { TierOutcome, are_tiers, is_folded, search_tiers }
+import ./core/tiered_search { TierOutcome, TieredProblem, are_tiers, is_folded, search_tiers }
 
 pub type GraphError = bad_weight(F64) | too_many_nodes
 
@@ -216,18 +216,13 @@ pub fn Graph.find_communities_while(
 
   if not is_finite_and_not_negative(options.tolerance) { fail :bad_tolerance(options.tolerance) }
 
-  outcome = search(
-    @edges,
-    @edges,
-    @scoring(options),
-    @partition_of(start),
-    should_split: false,
-    options.settings(),
-    scores => {
-      pass_count = scores.size - 1
-      should_continue(Progress { pass_count, score: scores[pass_count] })
-    },
-  )
+  scorer = @scoring(options)
+  first = @partition_of(start)
+  problem = Problem { edges: @edges, usable: @edges, scoring: scorer, start: first }
+  outcome = search(problem, options.settings(), scores => {
+    pass_count = scores.size - 1
+    should_continue(Progress { pass_count, score: scores[pass_count] })
+  })
 
   Outcome { levels, scores, has_converged } = take outcome
   Clustering { nodes: @nodes, levels, scores, has_converged }

@@ -113,19 +113,19 @@ pub fn Graph.find_tiers_while(
   first = @partition_of(start)
   @check_within_groups(start, groups)
 
-  outcomes = search_tiers(
-    @edges,
-    options.objective,
+  problem = TieredProblem {
+    edges: @edges,
+    objective: options.objective,
     resolutions,
     groups,
-    first,
-    options.settings(),
+    start: first,
     least_size,
-    (tier, scores) => {
-      pass_count = scores.size - 1
-      should_continue(TierProgress { tier, pass_count, score: scores[pass_count] })
-    },
-  )
+  }
+
+  outcomes = search_tiers(problem, options.settings(), (tier, scores) => {
+    pass_count = scores.size - 1
+    should_continue(TierProgress { tier, pass_count, score: scores[pass_count] })
+  })
 
   nodes = Frozen.of(@nodes)
   spec all = outcomes

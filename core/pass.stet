@@ -19,35 +19,40 @@ spec fn Pass.original_count(self) -> Int { (@levels.last() else @communities).la
 
 // Returns the levels that the pass built, from the finest to its answer. There's at least one.
 //
-// Moves of single nodes and parts can miss a much better split of a large community. So a pass that
-// starts from a tier's `parents` first rebuilds each of them from single nodes, and goes on from
-// the parts wherever those score more. No link may join two of the parents.
+// In a later tier, it splits none of the `parents` without a gain. No link may join two of those.
 pub fn run_pass(
   network: Network,
-  start: Partition,
+  take start: Partition,
   edit rng: Rng,
   parents: Parents? = none,
 ) -> List<Partition> {
   proved require start.labels.size == network.node_count()
-  proved require if parents is some(whole) { whole.cover(network.node_count()) }
+  proved require if parents is some(coarser) { coarser.cover(network.node_count()) }
   claim terminates
   claim are_nested(result, network.node_count())
 
-  whole = parents else return iterate(network, start, edit rng)
-  var first = copy start
-  if start == whole.communities {
-    rebuilt = iterate(network, Partition.singletons(network.node_count()), edit rng)
-    first = whole.split_where_better(rebuilt[rebuilt.size - 1])
+  var levels = iterate(network, start, edit rng)
+  if parents is some(coarser) {
+    // Rounding can make a move that ties look like a gain, so a last level undoes any such split.
+    answer = coarser.split_where_better(levels[levels.size - 1])
+    if levels.last() != answer { levels.push(answer) }
   }
 
-  // Rounding can make a move that ties look like a gain, so a last level undoes any such split.
-  var levels = iterate(network, first, edit rng)
-  answer = whole.split_where_better(levels[levels.size - 1])
-  if levels.last() != answer { levels.push(answer) }
   levels
 }
 
-fn iterate(network: Network, start: Partition, edit rng: Rng) -> List<Partition> {
+// Where a later tier's first pass starts. Moves of single nodes and parts can miss a much better
+// split of a large community. So this rebuilds each parent from single nodes, and takes up the
+// parts wherever those score more.
+pub fn rebuild(network: Network, parents: Parents, edit rng: Rng) -> Partition {
+  proved require parents.cover(network.node_count())
+  claim result.labels.size == network.node_count()
+
+  levels = iterate(network, Partition.singletons(network.node_count()), edit rng)
+  parents.split_where_better(levels[levels.size - 1])
+}
+
+fn iterate(network: Network, take start: Partition, edit rng: Rng) -> List<Partition> {
   proved require start.labels.size == network.node_count()
   claim terminates
   claim are_nested(result, network.node_count())

@@ -79,11 +79,12 @@ test "rebuilding a community finds a split that moves within it can miss" {
   scoring = Scoring.new(6, edges, :constant_potts, 1.0)
   network = Network.of(edges, scoring)
   whole = Partition.of([0, 0, 0, 0, 0, 0])
+  parents = Parents { communities: whole, edges, scoring }
   var miss_count = 0
   for seed in 0..20 {
     var rng = random.new(seed)
     if run_pass(network, whole, edit rng).last() == whole { miss_count += 1 }
-    levels = run_pass(network, whole, edit rng, Parents { communities: whole, edges, scoring })
+    levels = run_pass(network, rebuild(network, parents, edit rng), edit rng, parents)
     expect levels.last() == Partition.of([0, 0, 0, 1, 1, 1])
   }
 

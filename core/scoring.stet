@@ -16,7 +16,7 @@ type Exponent = Int where -1101 <= it <= 1101
 // so that their sums and products stay in range however large or small the caller's are.
 pub type Scoring {
   objective: Objective,
-  resolution: F64,
+  pub readonly resolution: F64,
   exponent: Exponent,
   // A node's mass is its weighted degree for modularity, and 1 for the constant Potts model.
   pub readonly masses: List<F64>,

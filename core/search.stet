@@ -8,11 +8,33 @@ import ./connectivity {
 import ./edge { Edge, are_among }
 import ./network { Network }
 import ./partition { Partition }
-import ./pass { run_pass }
+import ./pass { rebuild, run_pass }
 import ./scoring { Scoring }
 import ./splitting { Parents }
 
 import random
+
+// What one search works on.
+pub data Problem {
+  // Scores count all of these.
+  edges: [Edge],
+  // Nodes are only joined along these, which are some or all of the edges.
+  usable: [Edge],
+  scoring: read Scoring,
+  start: read Partition,
+  // Only a later tier has these. It starts from them, and its usable edges are those inside them.
+  parents: Parents? = none,
+}
+
+pub spec fn Problem.node_count(self) -> Int { @start.labels.size }
+
+// All its fields are about the same nodes.
+pub spec fn Problem.is_consistent(self) -> Bool {
+  @scoring.masses.size == @node_count()
+    and are_among(@edges, @node_count())
+    and are_among(@usable, @node_count())
+    and if @parents is some(parents) { parents.cover(@node_count()) }
+}
 
 // The seed of a search, and when it ends if its caller doesn't stop it first.
 pub data Settings { seed: Int = 0, tolerance: F64 = 0.0, max_passes: Size? = none }
@@ -24,34 +46,21 @@ pub data Outcome {
   has_converged: Bool,
 }
 
-// Scores count all the `edges`, but nodes are only joined along `usable`, which is some or all of
-// them. Before each pass, `should_continue` is given the scores so far.
-//
-// With `should_split`, the first pass also tries rebuilding each of the start's communities, and no
-// pass splits one of those without a gain. The usable edges then have to be the ones inside them.
-pub fn search(
-  edges: [Edge],
-  usable: [Edge],
-  scoring: Scoring,
-  start: Partition,
-  should_split: Bool,
-  settings: Settings,
-  should_continue: fn([F64]) -> Bool,
-) -> Outcome {
-  proved require are_among(edges, start.labels.size) and scoring.masses.size == start.labels.size
-  proved require are_among(usable, start.labels.size) and settings.tolerance >= 0.0
+// Before each pass, `should_continue` is given the scores so far. A later tier's first pass begins
+// by rebuilding its parents.
+pub fn search(problem: Problem, settings: Settings, should_continue: fn([F64]) -> Bool) -> Outcome {
+  proved require problem.is_consistent() and settings.tolerance >= 0.0
+  spec pieces = connected_pieces(problem.usable, problem.start)
+
   claim terminates
   claim result.scores.size > 0
-  claim is_hierarchy(result.levels, usable, start.labels.size)
-  claim identical(result.scores[0], scoring.score(edges, connected_pieces(usable, start)))
+  claim is_hierarchy(result.levels, problem.usable, problem.node_count())
+  claim identical(result.scores[0], problem.scoring.score(problem.edges, pieces))
   claim identical(
     result.scores[result.scores.size - 1],
-    scoring.score(edges, result.levels[result.levels.size - 1]),
+    problem.scoring.score(problem.edges, result.levels[result.levels.size - 1]),
   )
-  claim if result.scores.size == 1 {
-    result.levels[result.levels.size - 1] == connected_pieces(usable, start)
-  }
-
+  claim if result.scores.size == 1 { result.levels[result.levels.size - 1] == pieces }
   claim never_fall(result.scores)
 
   // No pass's work is thrown away, unless the answer scores at least as much.
@@ -63,17 +72,17 @@ pub fn search(
 
   // The levels are all those of the pass that was kept, or the start's if none was.
   claim any Candidate.of returned kept {
-    keeps_proposals(result.levels, kept.proposals, usable)
+    keeps_proposals(result.levels, kept.proposals, problem.usable)
       and identical(kept.score, result.scores[result.scores.size - 1])
   }
 
+  Problem { edges, usable, scoring, start, parents } = problem
   network = Network.of(usable, scoring)
-  parents = if should_split { Parents { communities: start, edges, scoring } } else { none }
-  var rng = random.new(settings.seed), best = Candidate.of(edges, usable, scoring, [start])
+  var rng = random.new(settings.seed), best = Candidate.of(problem, [start])
   var scores: List<F64> = [best.score], has_converged = false
   while not has_converged and scores.size - 1 != settings.max_passes and should_continue(scores) {
     // `best` is one of the candidates so far, and none of the others scored more.
-    invariant best.is_sound(usable, scoring)
+    invariant best.is_sound(problem)
     invariant identical(best.score, scoring.score(edges, best.partition))
     invariant any Candidate.of returned kept { identical(kept, best) }
     invariant every Candidate.of returned candidate { not (candidate.score > best.score) }
@@ -83,13 +92,19 @@ pub fn search(
     invariant scores.size > 0
       and identical(scores[scores.size - 1], best.score)
       and never_fall(scores)
-    invariant identical(scores[0], scoring.score(edges, connected_pieces(usable, start)))
-    invariant scores.size > 1 or best.partition == connected_pieces(usable, start)
+    invariant identical(scores[0], scoring.score(edges, pieces))
+    invariant scores.size > 1 or best.partition == pieces
     decreases if has_converged { 0 } else { 1 + floats_above(best.quality) }
 
     before = best.quality
-    proposals = run_pass(network, best.partition, edit rng, parents)
-    next = Candidate.of(edges, usable, scoring, proposals)
+    from = if parents is some(coarser) and scores.size == 1 {
+      rebuild(network, coarser, edit rng)
+    } else {
+      best.partition
+    }
+
+    proposals = run_pass(network, from, edit rng, parents)
+    next = Candidate.of(problem, proposals)
 
     // Rounding can make a move that loses a little look like a gain.
     if next.score >= best.score { best = next }
@@ -110,29 +125,23 @@ pub fn search(
 // The levels that a pass proposed, with the connected pieces of the last one and their score.
 type Candidate { proposals: List<Partition>, partition: Partition, quality: F64, score: F64 }
 
-spec fn Candidate.is_sound(self, usable: [Edge], scoring: Scoring) -> Bool {
-  are_nested(@proposals, scoring.masses.size)
-    and are_pieces_of(@partition.labels, @proposals[@proposals.size - 1].labels, usable)
+spec fn Candidate.is_sound(self, problem: Problem) -> Bool {
+  are_nested(@proposals, problem.node_count())
+    and are_pieces_of(@partition.labels, @proposals[@proposals.size - 1].labels, problem.usable)
 }
 
-fn Candidate.of(
-  edges: [Edge],
-  usable: [Edge],
-  scoring: Scoring,
-  take proposals: List<Partition>,
-) -> Candidate {
-  proved require are_among(edges, scoring.masses.size)
-    and are_among(usable, scoring.masses.size)
-    and are_nested(proposals, scoring.masses.size)
-  claim result.is_sound(usable, scoring) and result.proposals == old proposals
-  claim result.partition == connected_pieces(usable, result.proposals[result.proposals.size - 1])
-  claim identical(result.score, scoring.score(edges, result.partition))
+fn Candidate.of(problem: Problem, take proposals: List<Partition>) -> Candidate {
+  proved require problem.is_consistent() and are_nested(proposals, problem.node_count())
+  claim result.is_sound(problem) and result.proposals == old proposals
+  claim result.partition
+    == connected_pieces(problem.usable, result.proposals[result.proposals.size - 1])
+  claim identical(result.score, problem.scoring.score(problem.edges, result.partition))
 
   // A pass's communities are nearly always connected. But where weights differ by many orders of
   // magnitude, rounding can keep two groups together after the node between them has left.
-  partition = connected_pieces(usable, proposals[proposals.size - 1])
-  quality = scoring.quality(edges, partition)
-  Candidate { proposals, partition, quality, score: scoring.score_of(quality) }
+  partition = connected_pieces(problem.usable, proposals[proposals.size - 1])
+  quality = problem.scoring.quality(problem.edges, partition)
+  Candidate { proposals, partition, quality, score: problem.scoring.score_of(quality) }
 }
 
 // Each score is at least the one before it, or just the same.

@@ -8,20 +8,14 @@ test "a pass can leave a community in pieces, and the next begins from those pie
   scoring = Scoring.new(6, edges, :modularity, 1.0)
   network = Network.of(edges, scoring)
   var rng = random.new(0)
-  first = run_pass(network, Partition.singletons(6), edit rng)
+  start = Partition.singletons(6)
+  first = run_pass(network, start, edit rng)
   pieces = connected_pieces(edges, first[first.size - 1])
   expect pieces.count > first[first.size - 1].count
 
   second = run_pass(network, pieces, edit rng)
-  outcome = search(
-    edges,
-    edges,
-    scoring,
-    Partition.singletons(6),
-    false,
-    Settings {},
-    scores => scores.size <= 2,
-  )
+  problem = Problem { edges, usable: edges, scoring, start }
+  outcome = search(problem, Settings {}, scores => scores.size <= 2)
   expect outcome.levels == connected_levels(6, edges, second)
 }
 
@@ -36,23 +30,16 @@ test "a pass that rounding leaves with a lower score is dropped" {
   score = scoring.score(edges, start)
   expect (score - scoring.score(edges, proposals[proposals.size - 1])).is_near(1e-12, 1e-15)
 
-  outcome = search(edges, edges, scoring, start, false, Settings {}, _ => true)
+  outcome = search(Problem { edges, usable: edges, scoring, start }, Settings {}, _ => true)
   expect outcome.levels == [start] and outcome.scores == [score, score] and outcome.has_converged
 }
 
 test "nodes are only joined along the usable edges, but the score counts every edge" {
   edges = edges_of([(0, 1, 1.0), (1, 2, 6.0), (2, 3, 1.0)])
   scoring = Scoring.new(4, edges, :modularity, 1.0)
-  usable = [edges[0], edges[2]]
-  outcome = search(
-    edges,
-    usable,
-    scoring,
-    Partition.singletons(4),
-    false,
-    Settings { seed: each(0..10) },
-    _ => true,
-  )
+  (usable, start) = ([edges[0], edges[2]], Partition.singletons(4))
+  problem = Problem { edges, usable, scoring, start }
+  outcome = search(problem, Settings { seed: each(0..10) }, _ => true)
   expect outcome.levels == [Partition.of([0, 0, 1, 1])]
   expect outcome.scores.last() == 2.0 / 8.0 - 2.0 * 0.25
 }

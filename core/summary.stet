@@ -3,6 +3,7 @@
 import ./connectivity { lies_inside }
 import ./edge { Edge, are_among }
 import ./partition { Partition }
+import ./splitting { Parents }
 
 // Weights are in the caller's units, and a sum that's too large for a float is infinity.
 pub data Summary {
@@ -14,12 +15,15 @@ pub data Summary {
   leaving_weight: F64 = 0.0,
 }
 
-pub fn summarize(edges: [Edge], partition: Partition, parents: read Partition?) -> List<Summary> {
+pub fn summarize(edges: [Edge], partition: Partition, parents: Parents?) -> List<Summary> {
   proved require are_among(edges, partition.labels.size)
-  proved require if parents is some(coarser) { lies_inside(partition.labels, coarser.labels) }
+  proved require if parents is some(coarser) {
+    lies_inside(partition.labels, coarser.communities.labels)
+  }
+
   claim result.size == partition.count
   claim match parents {
-    some(coarser) => has_parents(result, partition, coarser)
+    some(coarser) => has_parents(result, partition, coarser.communities)
     none => every summary in result { summary.parent is none }
   }
 
@@ -36,7 +40,9 @@ pub fn summarize(edges: [Edge], partition: Partition, parents: read Partition?) 
   }
 
   if parents is some(coarser) {
-    for node, label in partition.labels { summaries[label].parent = Int(coarser.labels[node]) }
+    for node, label in partition.labels {
+      summaries[label].parent = Int(coarser.communities.labels[node])
+    }
   }
 
   summaries

@@ -9,9 +9,25 @@ import ./edge { Edge, are_among }
 import ./folding { fold_tiny }
 import ./partition { Partition }
 import ./scoring { Objective, Scoring, scores_at }
-import ./search { Settings, never_fall, search }
+import ./search { Outcome, Problem, Settings, never_fall, search }
 import ./splitting { Parents }
 import ./summary { Summary, has_parents, summarize }
+
+// What a tiered search works on.
+pub data TieredProblem {
+  edges: [Edge],
+  objective: Objective,
+  resolutions: [F64],
+  // Nodes in different groups are never joined.
+  groups: [u32],
+  // Where tier 0 starts.
+  start: read Partition,
+  least_size: Size = 1,
+}
+
+spec fn TieredProblem.is_consistent(self) -> Bool {
+  are_among(@edges, @groups.size) and @start.labels.size == @groups.size
+}
 
 pub data TierOutcome {
   resolution: F64,
@@ -24,35 +40,32 @@ pub data TierOutcome {
   has_converged: Bool,
 } where scores.size > 0
 
-// Nodes with different `groups` are never joined. Before each pass, `should_continue` is given the
-// tier's number and its scores so far. After a no, the later tiers repeat that one.
+// Before each pass, `should_continue` is given the tier's number and its scores so far. After a no,
+// the later tiers repeat that one.
 pub fn search_tiers(
-  edges: [Edge],
-  objective: Objective,
-  resolutions: [F64],
-  groups: [u32],
-  start: Partition,
+  tiered: TieredProblem,
   settings: Settings,
-  least_size: Size,
   should_continue: fn(Size, [F64]) -> Bool,
 ) -> List<TierOutcome> {
-  proved require are_among(edges, start.labels.size) and groups.size == start.labels.size
-  proved require settings.tolerance >= 0.0
+  proved require tiered.is_consistent() and settings.tolerance >= 0.0
   claim terminates
-  claim result.size == resolutions.size
-  claim every tier in result { tier.partition.labels.size == groups.size }
-  claim are_tiers(result, edges, groups)
+  claim result.size == tiered.resolutions.size
+  claim every tier in result { tier.partition.labels.size == tiered.groups.size }
+  claim are_tiers(result, tiered.edges, tiered.groups)
 
   // A tier's score is its own, and its last unless it was folded. Its first is the tier before's.
   claim every at, tier in result {
-    scoring = Scoring.new(groups.size, edges, objective, resolutions[at])
-    identical(tier.resolution, resolutions[at])
-      and identical(tier.score, scoring.score(edges, tier.partition))
-      and (is_folded(least_size, tier.scores)
+    scoring =
+      Scoring.new(tiered.groups.size, tiered.edges, tiered.objective, tiered.resolutions[at])
+    identical(tier.resolution, tiered.resolutions[at])
+      and identical(tier.score, scoring.score(tiered.edges, tier.partition))
+      and (is_folded(tiered.least_size, tier.scores)
         or identical(tier.score, tier.scores[tier.scores.size - 1]))
-      and (at == 0 or identical(tier.scores[0], scoring.score(edges, result[at - 1].partition)))
+      and (at == 0
+        or identical(tier.scores[0], scoring.score(tiered.edges, result[at - 1].partition)))
   }
 
+  TieredProblem { edges, objective, resolutions, groups, .. } = tiered
   var tiers = List<TierOutcome>(), is_stopped = settings.max_passes == 0
   for tier, resolution in resolutions {
     invariant tiers.size == tier and are_tiers(tiers, edges, groups)
@@ -61,34 +74,24 @@ pub fn search_tiers(
       scoring = Scoring.new(groups.size, edges, objective, resolutions[at])
       identical(done.resolution, resolutions[at])
         and identical(done.score, scoring.score(edges, done.partition))
-        and (is_folded(least_size, done.scores)
+        and (is_folded(tiered.least_size, done.scores)
           or identical(done.score, done.scores[done.scores.size - 1]))
         and (at == 0 or identical(done.scores[0], scoring.score(edges, tiers[at - 1].partition)))
     }
 
-    is_later = tier > 0
-    prove if is_later { tiers[tier - 1].is_sound(edges, groups) }
-    first = if is_later { tiers[tier - 1].partition } else { start }
-    (partition, score, scores, has_converged) = search_within(
-      edges,
-      if is_later { first.labels[..] } else { groups },
-      Scoring.new(groups.size, edges, objective, resolution),
-      first,
-      should_split: is_later,
-      settings,
-      least_size,
-      so_far => {
-        is_stopped = not should_continue(tier, so_far)
-        not is_stopped
-      },
-    )
+    prove if tier > 0 { tiers[tier - 1].is_sound(edges, groups) }
+    scoring = Scoring.new(groups.size, edges, objective, resolution)
+    parents = if tier > 0 {
+      Parents { communities: tiers[tier - 1].partition, edges, scoring }
+    } else {
+      none
+    }
 
-    summaries = summarize(edges, partition, if is_later { first } else { none })
-    next = TierOutcome { resolution, partition, summaries, score, scores, has_converged }
+    next = search_tier(tiered, scoring, parents, settings, so_far => {
+      is_stopped = not should_continue(tier, so_far)
+      not is_stopped
+    })
 
-    // An importer's release searches for this proof afresh, and these steps keep that short.
-    prove if is_later { next.divides(first) }
-    prove next.is_sound(edges, groups)
     tiers.push(next)
     if is_stopped {
       tiers.append(repeats_of(tiers[tier], edges, objective, resolutions[tier + 1..]))
@@ -152,76 +155,78 @@ pub spec fn is_folded(least_size: Size, scores: [F64]) -> Bool {
   least_size > 1 and scores.size > 1
 }
 
-// Returns the folded answer, its score, the scores by pass and whether those converged.
-fn search_within(
-  edges: [Edge],
-  groups: [u32],
+// Runs one tier's passes, and folds what they found. Tier 0 has no `parents`.
+fn search_tier(
+  tiered: TieredProblem,
   scoring: Scoring,
-  start: Partition,
-  should_split: Bool,
+  parents: Parents?,
   settings: Settings,
-  least_size: Size,
   should_continue: fn([F64]) -> Bool,
-) -> (Partition, F64, List<F64>, Bool) {
-  proved require are_among(edges, groups.size) and scoring.masses.size == groups.size
-  proved require start.labels.size == groups.size and settings.tolerance >= 0.0
-  proved require if should_split { groups == start.labels and are_connected(edges, groups) }
-  claim are_connected(edges, result.0.labels) and lies_inside(result.0.labels, groups)
-  claim result.2.size > 0
-  claim never_fall(result.2)
-  claim identical(result.1, scoring.score(edges, result.0))
-  claim is_folded(least_size, result.2) or identical(result.1, result.2[result.2.size - 1])
-  claim if should_split {
-    identical(result.2[0], scoring.score(edges, start)) and (result.2.size > 1 or result.0 == start)
+) -> TierOutcome {
+  proved require tiered.is_consistent() and scoring.masses.size == tiered.groups.size
+  proved require settings.tolerance >= 0.0
+  proved require if parents is some(coarser) {
+    coarser.cover(tiered.groups.size)
+      and are_connected(tiered.edges, coarser.communities.labels)
+      and lies_inside(coarser.communities.labels, tiered.groups)
+  }
+
+  claim result.partition.labels.size == tiered.groups.size
+  claim result.is_sound(tiered.edges, tiered.groups)
+  claim identical(result.resolution, scoring.resolution)
+  claim identical(result.score, scoring.score(tiered.edges, result.partition))
+  claim is_folded(tiered.least_size, result.scores)
+    or identical(result.score, result.scores[result.scores.size - 1])
+  claim match parents {
+    some(coarser) => result.divides(coarser.communities)
+      and identical(result.scores[0], scoring.score(tiered.edges, coarser.communities))
+    none => every summary in result.summaries { summary.parent is none }
   }
 
   // Folding parts no nodes that the passes put together, and leaves their record alone.
   claim every search returned passes {
-    lies_inside(passes.levels[passes.levels.size - 1].labels, result.0.labels)
-      and identical(result.2, passes.scores)
-      and result.3 == passes.has_converged
+    lies_inside(passes.levels[passes.levels.size - 1].labels, result.partition.labels)
+      and identical(result.scores, passes.scores)
+      and result.has_converged == passes.has_converged
   }
 
+  edges = tiered.edges
+  start = if parents is some(coarser) { coarser.communities } else { tiered.start }
+  groups = if parents is some(coarser) { coarser.communities.labels[..] } else { tiered.groups }
   usable = inner_edges(edges, groups)
-  outcome = search(edges, usable, scoring, start, should_split, settings, should_continue)
-  answer = outcome.levels[outcome.levels.size - 1]
-  proof stays_inside(answer.labels, groups, usable, edges)
-  prove if should_split { connected_pieces(usable, start) == start } by {
+  prove if parents is not none { connected_pieces(usable, start) == start } by {
     prove are_connected(usable, start.labels)
     pieces_are_unique(connected_pieces(usable, start), start, start.labels, usable)
   }
 
-  pass_count = outcome.scores.size - 1
-  if least_size <= 1 or pass_count == 0 {
-    return (answer, outcome.scores[pass_count], outcome.scores, outcome.has_converged)
+  problem = Problem { edges, usable, scoring, start, parents }
+  Outcome { levels, scores, has_converged } = search(problem, settings, should_continue)
+  var partition = levels[levels.size - 1], score = scores[scores.size - 1]
+  if tiered.least_size > 1 and scores.size > 1 {
+    partition = fold_tier(problem, partition, tiered.least_size)
+    score = scoring.score(edges, partition)
   }
 
-  parents = if should_split { Parents { communities: start, edges, scoring } } else { none }
-  folded = fold_tier(usable, answer, parents, least_size)
-  proof stays_inside(folded.labels, groups, usable, edges)
-  (folded, scoring.score(edges, folded), outcome.scores, outcome.has_converged)
+  proof stays_inside(partition.labels, groups, usable, edges)
+  summaries = summarize(edges, partition, parents)
+  TierOutcome { resolution: scoring.resolution, partition, summaries, score, scores, has_converged }
 }
 
-fn fold_tier(
-  usable: [Edge],
-  unfolded: Partition,
-  parents: Parents?,
-  least_size: Size,
-) -> Partition {
-  proved require are_connected(usable, unfolded.labels)
-  proved require if parents is some(coarser) { coarser.cover(unfolded.labels.size) }
-  claim are_connected(usable, result.labels) and lies_inside(unfolded.labels, result.labels)
+fn fold_tier(problem: Problem, unfolded: Partition, least_size: Size) -> Partition {
+  proved require problem.is_consistent() and unfolded.labels.size == problem.node_count()
+  proved require are_connected(problem.usable, unfolded.labels)
+  claim are_connected(problem.usable, result.labels) and lies_inside(unfolded.labels, result.labels)
 
-  var folded = fold_tiny(usable, unfolded, least_size)
+  var folded = fold_tiny(problem.usable, unfolded, least_size)
 
   // A pass nearly always leaves no two parts that would gain by merging, and folding keeps that so.
   // But if it did leave two, a fold could undo the part of the split that paid for them.
-  if parents is some(coarser) and folded.count < unfolded.count {
+  if problem.parents is some(coarser) and folded.count < unfolded.count {
     folded = coarser.split_unless_worse(folded)
   }
 
   // Like a pass, folding only proposes, so the proofs needn't follow its choices.
-  pieces = connected_pieces(usable, folded)
-  proof stays_in_one_piece(unfolded.labels, pieces.labels, folded.labels, usable)
+  pieces = connected_pieces(problem.usable, folded)
+  proof stays_in_one_piece(unfolded.labels, pieces.labels, folded.labels, problem.usable)
   pieces
 }

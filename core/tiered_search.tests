@@ -6,29 +6,23 @@ test "each tier is what its passes left, folded as the slow model does" (seed: I
   groups = drawn.labels.map(label => u32(Int(label) % (1 + seed.floor_mod(3))))
   (least_size, max_passes) = ([2, 3, 4, 7, 100][seed.floor_mod(5)], each(1, 100))
 
-  var before = Partition.of(drawn.labels), fences = copy groups
-  tiers = search_tiers(
-    drawn.edges,
-    drawn.objective,
+  (edges, start) = (drawn.edges, Partition.of(drawn.labels))
+  tiered = TieredProblem {
+    edges,
+    objective: drawn.objective,
     resolutions,
     groups,
-    before,
-    Settings { seed, max_passes },
+    start,
     least_size,
-    (_, _) => true,
-  )
-  for at, tier in tiers {
+  }
+
+  var before = copy start, fences = copy groups
+  for at, tier in search_tiers(tiered, Settings { seed, max_passes }, (_, _) => true) {
     scoring = Sample { ..drawn, resolution: tier.resolution }.scoring()
-    usable = inner_edges(drawn.edges, fences)
-    passes = search(
-      drawn.edges,
-      usable,
-      scoring,
-      before,
-      should_split: at > 0,
-      Settings { seed },
-      scores => scores.size <= max_passes,
-    )
+    usable = inner_edges(edges, fences)
+    parents = if at > 0 { Parents { communities: before, edges, scoring } } else { none }
+    problem = Problem { edges, usable, scoring, start: before, parents }
+    passes = search(problem, Settings { seed }, scores => scores.size <= max_passes)
     expect tier.scores == passes.scores and tier.has_converged == passes.has_converged
 
     unfolded = passes.levels[passes.levels.size - 1].labels
@@ -47,7 +41,8 @@ fn folded_path(middle_weight: F64, resolution: F64) -> List<u32> {
   scoring = Scoring.new(5, edges, :constant_potts, resolution)
   (parts, parent) = (Partition.of([0, 0, 1, 1, 2]), Partition.of([0, 0, 0, 0, 0]))
   expect scoring.score(edges, parts) > scoring.score(edges, parent)
-  fold_tier(edges, parts, Parents { communities: parent, edges, scoring }, 2).labels
+  parents = Parents { communities: parent, edges, scoring }
+  fold_tier(Problem { edges, usable: edges, scoring, start: parent, parents }, parts, 2).labels
 }
 
 test "a parent stays whole if folding would leave its parts scoring less" {
