@@ -15,7 +15,7 @@ import ./core/partition { Partition, same_groups_are_equal }
 import ./core/scoring { Scoring }
 import ./core/search { Outcome, Problem, Settings, never_fall, search }
 import ./core/summary
-import ./core/tiered_search { TierOutcome, TieredProblem, are_tiers, is_folded, search_tiers }
+import ./core/tiered_search { TierOutcome, TieredProblem, are_scored, are_tiers, search_tiers }
 
 pub type GraphError = bad_weight(F64) | too_many_nodes
 
@@ -164,22 +164,9 @@ pub fn Graph.find_communities(
 ) -> Clustering<Node> fails InputError uses nothing {
   claim terminates
   claim never panics
-  claim if succeeds {
-    identical(result.nodes, @nodes) and is_hierarchy(result.levels, @edges, @nodes.size)
-  }
-
   claim succeeds == is_good_input(options, start, @nodes)
-
-  // The first score is that of the start's connected pieces, and the last is the answer's.
   claim if succeeds {
-    identical(
-      result.scores[0],
-      @scoring(options).score(@edges, connected_pieces(@edges, @partition_of(start))),
-    ) and identical(result.score(), @scoring(options).score(@edges, result.answer()))
-  }
-
-  claim if succeeds and result.scores.size == 1 {
-    result.answer() == connected_pieces(@edges, @partition_of(start))
+    result.is_answer_for(self, @scoring(options), @partition_of(start))
   }
 
   @find_communities_while(options, start, _ => true)
@@ -196,22 +183,9 @@ pub fn Graph.find_communities_while(
   start: [List<Node>] = [],
   should_continue: fn(Progress) -> Bool,
 ) -> Clustering<Node> fails InputError {
-  claim if succeeds {
-    identical(result.nodes, @nodes) and is_hierarchy(result.levels, @edges, @nodes.size)
-  }
-
   claim succeeds == is_good_input(options, start, @nodes)
-
-  // The first score is that of the start's connected pieces, and the last is the answer's.
   claim if succeeds {
-    identical(
-      result.scores[0],
-      @scoring(options).score(@edges, connected_pieces(@edges, @partition_of(start))),
-    ) and identical(result.score(), @scoring(options).score(@edges, result.answer()))
-  }
-
-  claim if succeeds and result.scores.size == 1 {
-    result.answer() == connected_pieces(@edges, @partition_of(start))
+    result.is_answer_for(self, @scoring(options), @partition_of(start))
   }
 
   if not is_finite_and_not_negative(options.tolerance) { fail :bad_tolerance(options.tolerance) }
@@ -347,6 +321,23 @@ pub type Clustering<Node: Key + Copy + Owned> {
   claim every at in 1..@levels.size { lies_inside(@levels[at - 1].labels, @levels[at].labels) }
 
 spec fn Clustering.answer(self) -> Partition { @levels[@levels.size - 1] }
+
+// What an ordinary search promises. The levels are a hierarchy of the graph's nodes. The first
+// score is that of the start's connected pieces, which are the answer if no pass ran, and the last
+// is the answer's.
+spec fn Clustering.is_answer_for(
+  self,
+  graph: Graph<Node>,
+  scorer: Scoring,
+  start: Partition,
+) -> Bool {
+  pieces = connected_pieces(graph.edges, start)
+  identical(@nodes, graph.nodes)
+    and is_hierarchy(@levels, graph.edges, graph.nodes.size)
+    and identical(@scores[0], scorer.score(graph.edges, pieces))
+    and (@scores.size > 1 or @answer() == pieces)
+    and identical(@score(), scorer.score(graph.edges, @answer()))
+}
 
 pub fn Clustering.score(self) -> F64 { @scores[@scores.size - 1] }
 

@@ -51,21 +51,7 @@ pub fn Graph.find_tiers(
   claim never panics
   claim succeeds == @is_good_tier_input(resolutions, options, start, borders)
   claim if succeeds {
-    result.size == resolutions.size
-      and (every tier in result { identical(tier.nodes.value, @nodes) })
-      and are_tiers(result.map(tier => tier.outcome()), @edges, @groups_of(borders))
-  }
-
-  // A tier's score is its own, and its last unless it was folded. Its first is the tier before's.
-  claim if succeeds {
-    every at, tier in result {
-      scorer = Scoring.new(@nodes.size, @edges, options.objective, resolutions[at])
-      identical(tier.resolution, resolutions[at])
-        and identical(tier.score(), scorer.score(@edges, tier.partition))
-        and (is_folded(least_size, tier.scores)
-          or identical(tier.score(), tier.scores[tier.scores.size - 1]))
-        and (at == 0 or identical(tier.scores[0], scorer.score(@edges, result[at - 1].partition)))
-    }
+    @has_tiers(result, resolutions, options, @groups_of(borders), least_size)
   }
 
   @find_tiers_while(resolutions, options, start, borders, _ => true, least_size)
@@ -87,21 +73,7 @@ pub fn Graph.find_tiers_while(
 ) -> List<Tier<Node>> fails InputError | TierError {
   claim succeeds == @is_good_tier_input(resolutions, options, start, borders)
   claim if succeeds {
-    result.size == resolutions.size
-      and (every tier in result { identical(tier.nodes.value, @nodes) })
-      and are_tiers(result.map(tier => tier.outcome()), @edges, @groups_of(borders))
-  }
-
-  // A tier's score is its own, and its last unless it was folded. Its first is the tier before's.
-  claim if succeeds {
-    every at, tier in result {
-      scorer = Scoring.new(@nodes.size, @edges, options.objective, resolutions[at])
-      identical(tier.resolution, resolutions[at])
-        and identical(tier.score(), scorer.score(@edges, tier.partition))
-        and (is_folded(least_size, tier.scores)
-          or identical(tier.score(), tier.scores[tier.scores.size - 1]))
-        and (at == 0 or identical(tier.scores[0], scorer.score(@edges, result[at - 1].partition)))
-    }
+    @has_tiers(result, resolutions, options, @groups_of(borders), least_size)
   }
 
   check_resolutions(resolutions)
@@ -147,6 +119,22 @@ pub fn Graph.find_tiers_while(
   }
 
   tiers
+}
+
+// What a tiered search promises: a tier of this graph's nodes for each resolution, with its scores.
+spec fn Graph.has_tiers(
+  self,
+  tiers: [Tier<Node>],
+  resolutions: [F64],
+  options: Options,
+  groups: [u32],
+  least_size: Size,
+) -> Bool {
+  outcomes = tiers.map(tier => tier.outcome())
+  tiers.size == resolutions.size
+    and (every tier in tiers { identical(tier.nodes.value, @nodes) })
+    and are_tiers(outcomes, @edges, groups)
+    and are_scored(outcomes, @edges, options.objective, resolutions, least_size)
 }
 
 spec fn Graph.is_good_tier_input(

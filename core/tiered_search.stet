@@ -52,32 +52,14 @@ pub fn search_tiers(
   claim result.size == tiered.resolutions.size
   claim every tier in result { tier.partition.labels.size == tiered.groups.size }
   claim are_tiers(result, tiered.edges, tiered.groups)
-
-  // A tier's score is its own, and its last unless it was folded. Its first is the tier before's.
-  claim every at, tier in result {
-    scoring =
-      Scoring.new(tiered.groups.size, tiered.edges, tiered.objective, tiered.resolutions[at])
-    identical(tier.resolution, tiered.resolutions[at])
-      and identical(tier.score, scoring.score(tiered.edges, tier.partition))
-      and (is_folded(tiered.least_size, tier.scores)
-        or identical(tier.score, tier.scores[tier.scores.size - 1]))
-      and (at == 0
-        or identical(tier.scores[0], scoring.score(tiered.edges, result[at - 1].partition)))
-  }
+  claim are_scored(result, tiered.edges, tiered.objective, tiered.resolutions, tiered.least_size)
 
   TieredProblem { edges, objective, resolutions, groups, .. } = tiered
   var tiers = List<TierOutcome>(), is_stopped = settings.max_passes == 0
   for tier, resolution in resolutions {
     invariant tiers.size == tier and are_tiers(tiers, edges, groups)
     invariant every done in tiers { done.partition.labels.size == groups.size }
-    invariant every at, done in tiers {
-      scoring = Scoring.new(groups.size, edges, objective, resolutions[at])
-      identical(done.resolution, resolutions[at])
-        and identical(done.score, scoring.score(edges, done.partition))
-        and (is_folded(tiered.least_size, done.scores)
-          or identical(done.score, done.scores[done.scores.size - 1]))
-        and (at == 0 or identical(done.scores[0], scoring.score(edges, tiers[at - 1].partition)))
-    }
+    invariant are_scored(tiers, edges, objective, resolutions, tiered.least_size)
 
     prove if tier > 0 { tiers[tier - 1].is_sound(edges, groups) }
     scoring = Scoring.new(groups.size, edges, objective, resolution)
@@ -131,6 +113,28 @@ pub spec fn are_tiers(tiers: [TierOutcome], edges: [Edge], groups: [u32]) -> Boo
     and every at in 1..tiers.size { tiers[at].divides(tiers[at - 1].partition) }
 }
 
+// Each tier's scores are at its own resolution. Its `score` is that of its communities, and is the
+// last of its `scores` unless it was folded. The first of those is the tier before's.
+pub spec fn are_scored(
+  tiers: [TierOutcome],
+  edges: [Edge],
+  objective: Objective,
+  resolutions: [F64],
+  least_size: Size,
+) -> Bool {
+  tiers.size <= resolutions.size and every at, tier in tiers {
+    scoring = Scoring.new(tier.partition.labels.size, edges, objective, resolutions[at])
+    identical(tier.resolution, resolutions[at])
+      and tier.is_scored_by(scoring, edges, least_size)
+      and (at == 0 or identical(tier.scores[0], scoring.score(edges, tiers[at - 1].partition)))
+  }
+}
+
+spec fn TierOutcome.is_scored_by(self, scoring: Scoring, edges: [Edge], least_size: Size) -> Bool {
+  identical(@score, scoring.score(edges, @partition))
+    and (is_folded(least_size, @scores) or identical(@score, @scores[@scores.size - 1]))
+}
+
 // Its communities are connected and keep to the groups, and its scores never fall.
 pub spec fn TierOutcome.is_sound(self, edges: [Edge], groups: [u32]) -> Bool {
   opaque
@@ -151,9 +155,7 @@ pub spec fn TierOutcome.divides(self, coarser: Partition) -> Bool {
 }
 
 // A least size of 0 or 1 folds nothing, and nor does a tier that ran no pass.
-pub spec fn is_folded(least_size: Size, scores: [F64]) -> Bool {
-  least_size > 1 and scores.size > 1
-}
+spec fn is_folded(least_size: Size, scores: [F64]) -> Bool { least_size > 1 and scores.size > 1 }
 
 // Runs one tier's passes, and folds what they found. Tier 0 has no `parents`.
 fn search_tier(
@@ -174,9 +176,7 @@ fn search_tier(
   claim result.partition.labels.size == tiered.groups.size
   claim result.is_sound(tiered.edges, tiered.groups)
   claim identical(result.resolution, scoring.resolution)
-  claim identical(result.score, scoring.score(tiered.edges, result.partition))
-  claim is_folded(tiered.least_size, result.scores)
-    or identical(result.score, result.scores[result.scores.size - 1])
+  claim result.is_scored_by(scoring, tiered.edges, tiered.least_size)
   claim match parents {
     some(coarser) => result.divides(coarser.communities)
       and identical(result.scores[0], scoring.score(tiered.edges, coarser.communities))
