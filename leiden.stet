@@ -10,7 +10,7 @@ part tiers, proofs/leiden
 must only panic explicitly
 
 import ./core/connectivity { Levels, connected_pieces, is_hierarchy, lies_inside }
-import ./core/edge { Edge, all_nodes, are_among, max_nodes, node_number }
+import ./core/edge { Edge, are_among, max_nodes, node_number }
 import ./core/partition { Partition, same_groups_are_equal }
 import ./core/scoring { Scoring }
 import ./core/search { Outcome, Problem, Settings, never_fall, search }
@@ -230,33 +230,67 @@ pub fn Graph.score(self, communities: [List<Node>], options: Options = Options {
   scorer.score(@edges, partition)
 }
 
+// A node that isn't listed is a community of its own.
 fn Graph.partition_of(self, communities: [List<Node>]) -> Partition fails InputError {
   claim succeeds == lists_known_nodes_once(communities, @nodes)
   claim if succeeds { is_grouped_as(result.labels, communities, @nodes) }
 
-  // A community is labeled by its first node, so it can't clash with a node that's left alone.
-  var labels = all_nodes(@nodes.size)
-  var is_listed = List.filled(@nodes.size, false)
-  spec var places = List.filled(@nodes.size, Place { community: 0, position: 0 })
-  for community, members in communities {
-    // The earlier communities have been read in full.
-    invariant is_read_up_to(community, 0, communities, @nodes, labels, is_listed, places)
-
-    var label: u32 = 0
-    for position, node in members {
-      invariant is_read_up_to(community, position, communities, @nodes, labels, is_listed, places)
-      invariant position == 0 or @nodes.position(members[0]) == Int(label)
-
-      number = @nodes.position(node) else fail :unknown_node(Place { community, position })
-      if is_listed[number] { fail :repeated_node(Place { community, position }) }
-      is_listed[number] = true
-      spec places[number] = Place { community, position }
-      if position == 0 { label = node_number(number) }
-      labels[number] = label
+  var labels = @labels_of(communities) catch e {
+    match e {
+      :unknown(place) => fail InputError.unknown_node(place)
+      :repeated(place) => fail InputError.repeated_node(place)
     }
   }
 
+  // Its own number is free, since each list is labeled by one of its nodes.
+  for number, edit label in labels {
+    if label == unlisted { label = node_number(number) }
+  }
+
   Partition.of(labels)
+}
+
+// No node has this number.
+const unlisted = u32(max_nodes)
+
+type BadNode = unknown(Place) | repeated(Place)
+
+// Labels each node with the number of the first node in its list, or as `unlisted`.
+fn Graph.labels_of(self, lists: [List<Node>]) -> List<u32> fails BadNode {
+  claim succeeds == lists_known_nodes_once(lists, @nodes)
+  claim if succeeds {
+    result.size == @nodes.size and every number, label in result {
+      if label == unlisted {
+        every members in lists { not members.has(@nodes.key_at(number)) }
+      } else {
+        any members in lists {
+          members.has(@nodes.key_at(number)) and @nodes.position(members[0]) == Int(label)
+        }
+      }
+    }
+  }
+
+  var labels = List.filled(@nodes.size, unlisted)
+  spec var places = List.filled(@nodes.size, Place { community: 0, position: 0 })
+  for community, members in lists {
+    // The earlier lists have been read in full.
+    invariant is_read_up_to(community, 0, lists, @nodes, labels, places)
+
+    var label: u32 = 0
+    for position, node in members {
+      invariant is_read_up_to(community, position, lists, @nodes, labels, places)
+      invariant position == 0 or @nodes.position(members[0]) == Int(label)
+
+      place = Place { community, position }
+      number = @nodes.position(node) else fail :unknown(place)
+      if labels[number] != unlisted { fail :repeated(place) }
+      if position == 0 { label = node_number(number) }
+      labels[number] = label
+      spec places[number] = place
+    }
+  }
+
+  labels
 }
 
 spec fn is_good_input<Node: Key + Copy + Owned>(

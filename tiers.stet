@@ -178,7 +178,8 @@ fn check_resolutions(resolutions: [F64]) fails TierError {
   }
 }
 
-// Gives two nodes the same label just when they're in the same group.
+// Gives two nodes the same label just when they're in the same group. The unlisted ones are a
+// group.
 fn Graph.groups_of(self, borders: [List<Node>]) -> List<u32> fails TierError {
   claim succeeds == lists_known_nodes_once(borders, @nodes)
   claim if succeeds {
@@ -189,28 +190,12 @@ fn Graph.groups_of(self, borders: [List<Node>]) -> List<u32> fails TierError {
     }
   }
 
-  // A group is labeled by its first node, and no node has this number.
-  left_out = u32(max_nodes)
-  var labels = List.filled(@nodes.size, left_out)
-  spec var places = List.filled(@nodes.size, Place { community: 0, position: 0 })
-  for community, members in borders {
-    invariant are_groups_read_up_to(community, 0, borders, @nodes, labels, places)
-
-    var label: u32 = 0
-    for position, node in members {
-      invariant are_groups_read_up_to(community, position, borders, @nodes, labels, places)
-      invariant position == 0 or @nodes.position(members[0]) == Int(label)
-
-      place = Place { community, position }
-      number = @nodes.position(node) else fail :unknown_border_node(place)
-      if labels[number] != left_out { fail :repeated_border_node(place) }
-      if position == 0 { label = node_number(number) }
-      labels[number] = label
-      spec places[number] = place
+  @labels_of(borders) catch e {
+    match e {
+      :unknown(place) => fail TierError.unknown_border_node(place)
+      :repeated(place) => fail TierError.repeated_border_node(place)
     }
   }
-
-  labels
 }
 
 fn Graph.check_within_groups(self, start: [List<Node>], groups: [u32]) fails TierError {

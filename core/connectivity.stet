@@ -77,7 +77,7 @@ pub fn connected_pieces(edges: [Edge], proposal: Partition) -> Partition {
 
   var sets = UnionFind.new()
   join_inner_edges(edit sets, edges, proposal.labels)
-  partition_of(sets, proposal.labels.size)
+  sets_as_partition(sets, proposal.labels.size)
 }
 
 // Splits every level into its connected pieces, and leaves out any that then repeats the one
@@ -98,7 +98,7 @@ pub fn connected_levels(node_count: Size, edges: [Edge], proposals: [Partition])
 
     prove sets_lie_inside(sets, proposal.labels)
     join_inner_edges(edit sets, edges, proposal.labels)
-    level = partition_of(sets, node_count)
+    level = sets_as_partition(sets, node_count)
     prove are_pieces_of(level.labels, proposal.labels, edges)
     if levels.last() != level { levels.push(level) }
   }
@@ -290,7 +290,7 @@ fn join_inner_edges(edit sets: UnionFind, edges: [Edge], labels: [u32]) {
   }
 }
 
-fn partition_of(sets: UnionFind, node_count: Size) -> Partition {
+fn sets_as_partition(sets: UnionFind, node_count: Size) -> Partition {
   proved require node_count <= max_nodes
   claim result.labels.size == node_count
   claim every a in 0..node_count {
