@@ -34,7 +34,7 @@ pub fn run_pass(
   var levels = iterate(network, start, edit rng)
   if parents is some(coarser) {
     // Rounding can make a move that ties look like a gain, so a last level undoes any such split.
-    answer = coarser.split_where_better(levels[levels.size - 1])
+    answer = coarser.split_into(levels[levels.size - 1], in_a_tie: :stay_whole)
     if levels.last() != answer { levels.push(answer) }
   }
 
@@ -49,7 +49,7 @@ pub fn rebuild(network: Network, parents: Parents, edit rng: Rng) -> Partition {
   claim result.labels.size == network.node_count()
 
   levels = iterate(network, Partition.singletons(network.node_count()), edit rng)
-  parents.split_where_better(levels[levels.size - 1])
+  parents.split_into(levels[levels.size - 1], in_a_tie: :stay_whole)
 }
 
 fn iterate(network: Network, take start: Partition, edit rng: Rng) -> List<Partition> {

@@ -2,7 +2,7 @@
 // shares one: `penalty` times the product of their masses. So the search needn't tell them apart.
 
 import ./edge { Edge, are_among }
-import ./exact { Expansion, SteadySum, add_product }
+import ./exact { Expansion, add_product }
 import ./partition { Partition }
 
 import math { ExactSum }
@@ -10,14 +10,15 @@ import math { ExactSum }
 pub type Objective = modularity | constant_potts
 
 // Wide enough for the binary exponent of any float.
-type Exponent = Int where -1101 <= it <= 1101
+pub type Exponent = Int where -1101 <= it <= 1101
 
 // An objective, as it applies to one graph. Weights are divided by a power of two, which is exact,
 // so that their sums and products stay in range however large or small the caller's are.
 pub type Scoring {
-  objective: Objective,
+  pub readonly objective: Objective,
   pub readonly resolution: F64,
-  exponent: Exponent,
+  // The unit of weight is 2 to this power.
+  pub readonly exponent: Exponent,
   // A node's mass is its weighted degree for modularity, and 1 for the constant Potts model.
   pub readonly masses: List<F64>,
   pub readonly penalty: F64,
@@ -210,58 +211,4 @@ fn ModularitySums.quality(self, resolution: F64) -> F64 {
 
   add_product(edit divisor, 4.0 * scale, @total, @total)
   numerator.value() / divisor.value()
-}
-
-// Splitting a community loses the weight that it cuts, and saves a price for each pair of nodes
-// that it parts. For modularity, a pair counts as the weight that chance would put between them.
-pub data Split { cut: F64, price: F64, pairs: F64 }
-
-// Weighs the split of each community into its `parts`, each of which has to lie inside one. This
-// leaves out whatever is inside a part, so a heavy edge there can't swamp the comparison.
-//
-// The search's own masses and penalty won't do here, since they drift as a graph gets more edges.
-// And this unit is 2^128 times finer, so any weight that the search can see keeps all its digits.
-pub fn Scoring.weigh_splits(
-  self,
-  edges: [Edge],
-  communities: Partition,
-  parts: Partition,
-) -> List<Split> {
-  proved require communities.labels.size == parts.labels.size
-  proved require are_among(edges, parts.labels.size)
-  claim result.size == communities.count
-
-  shift = 128 - @exponent
-  var cuts = List.filled(communities.count, SteadySum.zero())
-  var masses = List.filled(parts.count, SteadySum.zero()), total = SteadySum.zero()
-  for edge in edges {
-    weight = edge.weight.ldexp(shift)
-    (a, b, community) = (parts.labels[edge.a], parts.labels[edge.b], communities.labels[edge.a])
-    if a != b and community == communities.labels[edge.b] { cuts[community].add(weight) }
-    if @objective is :modularity {
-      masses[a].add(weight)
-      masses[b].add(weight)
-      total.add(weight)
-    }
-  }
-
-  if @objective is :constant_potts {
-    for part in parts.labels { masses[part].add(1.0) }
-  }
-
-  // Each part is paired with those before it in its community.
-  var pairs = List.filled(communities.count, SteadySum.zero()), masses_before = copy pairs
-  for part, community in parts.parents_in(communities) {
-    pairs[community].add(masses[part].value * masses_before[community].value)
-    masses_before[community].add(masses[part].value)
-  }
-
-  (price, divisor) = match @objective {
-    :modularity => (@resolution, if edges.is_empty() { 1.0 } else { 2.0 * total.value })
-    :constant_potts => (@resolution.ldexp(shift), 1.0)
-  }
-
-  List.filled_by(communities.count, community => {
-    Split { cut: cuts[community].value, price, pairs: pairs[community].value / divisor }
-  })
 }

@@ -9,7 +9,8 @@ test "one community's gain doesn't pay for another's loss, and a tie stays whole
   scoring = Scoring.new(6, edges, :constant_potts, 1.0)
   pairs = Partition.of([0, 0, 1, 1, 2, 2])
   parents = Parents { communities: pairs, edges, scoring }
-  expect parents.split_where_better(Partition.singletons(6)).labels == [0, 1, 2, 2, 3, 3]
+  expect parents.split_into(Partition.singletons(6), in_a_tie: :stay_whole).labels
+    == [0, 1, 2, 2, 3, 3]
 }
 
 test "each community ends up whole or in its parts, whichever scores more" (seed: Int) {
@@ -17,7 +18,7 @@ test "each community ends up whole or in its parts, whichever scores more" (seed
   communities = Partition.of(drawn.labels.map(label => label / 4))
   scoring = drawn.scoring()
   parents = Parents { communities, edges: drawn.edges, scoring }
-  chosen = parents.split_where_better(Partition.of(drawn.labels))
+  chosen = parents.split_into(Partition.of(drawn.labels), in_a_tie: :stay_whole)
 
   var best = drawn.score(communities.labels)
   for community in 0..communities.count {
@@ -35,7 +36,7 @@ test "each community ends up whole or in its parts, whichever scores more" (seed
 fn is_split(drawn: Sample, communities: Partition, parts: [u32]) -> Bool {
   scoring = drawn.scoring()
   parents = Parents { communities, edges: drawn.edges, scoring }
-  parents.split_where_better(Partition.of(parts)) != communities
+  parents.split_into(Partition.of(parts), in_a_tie: :stay_whole) != communities
 }
 
 test "no split of a tied community is made" (seed: Int) {

@@ -222,7 +222,7 @@ fn fold_tier(problem: Problem, unfolded: Partition, least_size: Size) -> Partiti
   // A pass nearly always leaves no two parts that would gain by merging, and folding keeps that so.
   // But if it did leave two, a fold could undo the part of the split that paid for them.
   if problem.parents is some(coarser) and folded.count < unfolded.count {
-    folded = coarser.split_unless_worse(folded)
+    folded = coarser.split_into(folded, in_a_tie: :stay_apart)
   }
 
   // Like a pass, folding only proposes, so the proofs needn't follow its choices.
