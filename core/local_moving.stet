@@ -10,7 +10,10 @@ import random { Rng }
 
 // A move has to gain this share of the node's link weight, or rounding could make it go back and
 // forth between two communities that tie.
-const tolerance = 1e-12
+const least_gain_share = 1e-12
+
+// A community's mass is a running sum, which rounding may have left too high by this share.
+const mass_doubt = 1e-12
 
 // The phase ends once it has done the work of this many full sweeps, though it usually needs under
 // ten. Otherwise a long chain of single moves beside a hub could take quadratic time.
@@ -102,10 +105,10 @@ fn Assignment.best_community(self, network: Network, node: u32, edit tally: Tall
   // Each gain is measured from the node being alone.
   own = @labels[node]
   mass = network.masses[node]
-  var best = own, best_gain = tolerance * strength
+  var best = own, best_gain = least_gain_share * strength
   if @sizes[own] > 1 {
     // A heavy node's mass can swamp the rest of its community's, so the doubt goes to staying.
-    others_mass = max(@masses[own] * (1.0 - tolerance) - mass, 0.0)
+    others_mass = max(@masses[own] * (1.0 - mass_doubt) - mass, 0.0)
     best_gain += network.gain(tally.weight_to(own), mass, others_mass)
     if best_gain < 0.0 {
       proof a_label_is_free(@sizes, own)
