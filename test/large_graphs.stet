@@ -7,10 +7,10 @@ import ../core/network { Network }
 import ../core/partition { Partition }
 import ../core/pass { run_pass }
 import ../core/scoring { Scoring }
+import ./support/checks { Broken, check_connected, node_count_asked_for }
 import ./support/shapes { Shape, as_lists, edges_of, group_size, rough_labels, with_varied_weights }
 import ./support/textbook { rounding, textbook_score }
 
-import graph { UnionFind }
 import random
 
 // A pass takes well under a microsecond for each node and edge. This leaves room for a slow, busy
@@ -22,8 +22,6 @@ const weighted_options = [
   Options { objective: :constant_potts, resolution: 0.1, seed: 5, max_passes: 2 },
 ]
 
-data Broken { rule: Text }
-
 fn check_levels(found: Clustering<Int>, edges: [(Int, Int)], node_count: Int) {
   for level in 0..found.level_count() {
     labels = List.filled_by(
@@ -31,12 +29,7 @@ fn check_levels(found: Clustering<Int>, edges: [(Int, Int)], node_count: Int) {
       node => found.community_at(level, node) else panic("{node} is lost"),
     )
     communities = found.communities_at(level)
-    var pieces = UnionFind.new(), piece_count = node_count
-    for (a, b) in edges {
-      if labels[a] == labels[b] and pieces.union(a, b) { piece_count -= 1 }
-    }
-
-    if piece_count != communities.size { fail Broken { rule: "communities are connected" } }
+    check_connected(labels, communities.size, edges)
     if level + 1 == found.level_count() { break }
     for nodes in communities {
       parent = found.community_at(level + 1, nodes[0])
@@ -146,11 +139,6 @@ fn check_groups_are_found(network: Graph<Int>, node_count: Int) {
 }
 
 fn main() {
-  node_count = match Env.args() {
-    [] => 100_000
-    [count] => count.to_int() else panic("the argument is a number of nodes")
-    else => panic("there's at most one argument")
-  }
-
+  node_count = node_count_asked_for()
   for shape in Shape.all { try_shape(shape, node_count) }
 }

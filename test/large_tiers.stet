@@ -2,21 +2,15 @@
 // number of nodes in the generated shapes.
 
 import leiden { Graph, Objective, Options, Tier }
+import ./support/checks { Broken, attempts, check_connected, node_count_asked_for }
 import ./support/shapes { Shape, as_lists, edges_of, with_varied_weights }
 import ./support/textbook { rounding, textbook_score }
-
-import graph { UnionFind }
 
 // A tiered search may take this many times as long as ordinary ones with as many passes.
 const max_ratio = 6.0
 
 // Two folded tiers may take as long as this many ordinary passes, and a second more.
 const max_folding_passes = 12
-
-// A busy machine can hold up any one run.
-const attempts = 5
-
-data Broken { rule: Text }
 
 fn graph_of(edges: [(Int, Int, F64)], node_count: Int) -> Graph<Int> {
   var network = Graph<Int>.new()
@@ -85,12 +79,7 @@ fn check_types_and_subtypes() {
 fn check_tier(tier: Tier<Int>, coarser: [Int], edges: [(Int, Int, F64)], objective: Objective) {
   labels = labels_in(tier, coarser.size)
   communities = tier.communities()
-  var pieces = UnionFind.new(), piece_count = labels.size
-  for (a, b, _) in edges {
-    if labels[a] == labels[b] and pieces.union(a, b) { piece_count -= 1 }
-  }
-
-  if piece_count != communities.size { fail Broken { rule: "communities are connected" } }
+  check_connected(labels, communities.size, edges.map(((a, b, _)) => (a, b)))
   if communities.any(nodes => nodes.any(node => coarser[node] != coarser[nodes[0]])) {
     fail Broken { rule: "a community lies inside its group and its parent" }
   }
@@ -175,12 +164,7 @@ fn check_folded_shape(shape: Shape, node_count: Int) {
 }
 
 fn main() {
-  node_count = match Env.args() {
-    [] => 100_000
-    [count] => count.to_int() else panic("the argument is a number of nodes")
-    else => panic("there's at most one argument")
-  }
-
+  node_count = node_count_asked_for()
   check_types_and_subtypes()
   for shape in Shape.all { check_shape(shape, node_count) }
   check_folded_path()

@@ -2,6 +2,7 @@
 // compared with a plain linear job on the same edges, so the machine's speed and caches cancel out.
 
 import leiden { Graph, Options }
+import ./support/checks { attempts }
 import ./support/shapes { Shape, as_lists, edges_of, rough_labels, with_varied_weights }
 
 const node_counts = [3_000, 20_000, 130_000]
@@ -31,9 +32,6 @@ const settings: List<Setting> = [
 
 // The ratios that were measured ran from 6 to 26, and hardly changed with the size.
 const max_ratio = 75.0
-
-// A busy machine can hold up any one run.
-const attempts = 5
 
 data TooSlow { shape: Text, setting: Text, node_count: Int, ratio: F64 }
 

@@ -1,6 +1,7 @@
 // Checks that a tiered search returns promptly once it has been told to stop, wherever that was.
 
 import leiden { Graph, Options }
+import ./support/checks { Broken, attempts }
 
 import random
 
@@ -9,11 +10,6 @@ const tier_count = 50
 
 // The wait may be this many times as long as an ordinary search of one pass.
 const max_ratio = 1.5
-
-// A busy machine can hold up any one run.
-const attempts = 5
-
-data Broken { rule: Text }
 
 type Stop = at_once | after_a_pass | in_a_later_tier | by_the_limit
 
