@@ -1,5 +1,6 @@
 import ./core/samples {
-  Sample, extreme_sample, is_nested, sample, steep_sample, tied_sample, uneven_sample,
+  Sample, extreme_sample, groups_in, is_nested, least_size_for, sample, steep_sample, tied_sample,
+  uneven_sample,
 }
 
 import random
@@ -26,11 +27,6 @@ fn resolutions_of(drawn: Sample) -> List<F64> {
   resolutions
 }
 
-// Up to three groups, each made of whole starting communities. Group 0 is left out of the borders.
-fn groups_in(drawn: Sample, seed: Int) -> List<u32> {
-  drawn.labels.map(label => u32(Int(label) % (1 + seed.floor_mod(3))))
-}
-
 fn borders_of(groups: [u32]) -> List<List<Text>> {
   var borders = List.filled(3, List<Text>())
   for node, group in groups {
@@ -44,8 +40,6 @@ fn tiers_of(drawn: Sample, seed: Int, stop: Stop, least_size: Size = 1) -> List<
   (options, borders) = (options_of(drawn, seed, stop), borders_of(groups_in(drawn, seed)))
   graph_of(drawn).find_tiers(resolutions_of(drawn), options, start_of(drawn), borders, least_size)
 }
-
-fn least_size_for(seed: Int) -> Size { [2, 3, 4, 7, 100][seed.floor_mod(5)] }
 
 // Checks that the lists hold each node once, and agree with the lookup. Returns the lookup's
 // labels.

@@ -1,10 +1,6 @@
-import ./samples { is_nested, sample }
+import ./samples { edges_of, is_nested, sample }
 
-const path = [
-  Edge { a: 0, b: 1, weight: 1.0 },
-  Edge { a: 1, b: 2, weight: 1.0 },
-  Edge { a: 2, b: 3, weight: 1.0 },
-]
+const path = edges_of([(0, 1, 1.0), (1, 2, 1.0), (2, 3, 1.0)])
 
 test "a community that's only linked through another is split" {
   expect connected_pieces(path, Partition.of([0, 0, 1, 0])).labels == [0, 0, 1, 2]

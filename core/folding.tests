@@ -1,4 +1,4 @@
-import ./samples { extreme_sample, sample, uneven_sample }
+import ./samples { edges_of, extreme_sample, sample, uneven_sample }
 
 test "folding agrees with a slow, plain model" (seed: Int) {
   drawn = each(sample(seed), uneven_sample(seed), extreme_sample(seed))
@@ -37,8 +37,7 @@ test "totals that are too large for a float are still told apart" {
 
 test "a joined community takes its turn by the first node of either part" {
   // 0 joins {4 5}, and the three go before {1 2 3}. Otherwise that would join {6 7 8 9}.
-  links: List<(u32, u32, F64)> = [(0, 4, 1.0), (5, 1, 1.0), (3, 6, 2.0)]
-  edges = links.map(((a, b, weight)) => Edge { a, b, weight })
+  edges = edges_of([(0, 4, 1.0), (5, 1, 1.0), (3, 6, 2.0)])
   start = Partition.of([0, 1, 1, 1, 2, 2, 3, 3, 3, 3])
   expect fold_tiny(edges, start, 4).labels == [0, 0, 0, 0, 0, 0, 1, 1, 1, 1]
 }

@@ -1,13 +1,7 @@
-import ./samples { sample }
+import ./samples { edges_of, sample }
 
 test "each edge is a link from both ends, unless it's a self-loop or weighs nothing" {
-  edges = [
-    Edge { a: 0, b: 1, weight: 4.0 },
-    Edge { a: 1, b: 1, weight: 2.0 },
-    Edge { a: 2, b: 1, weight: 1.0 },
-    Edge { a: 2, b: 3, weight: 5e-324 },
-  ]
-
+  edges = edges_of([(0, 1, 4.0), (1, 1, 2.0), (2, 1, 1.0), (2, 3, 5e-324)])
   network = Network.of(edges, Scoring.new(4, edges, :modularity, 1.0))
   expect network.neighbors(1) == [0, 2] and network.link_weights(1) == [1.0, 0.25]
   expect network.neighbors(2) == [1] and network.neighbors(3).is_empty()

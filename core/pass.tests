@@ -1,5 +1,4 @@
-import ./edge { Edge }
-import ./samples { extreme_sample, is_nested, sample, steep_sample, uneven_sample }
+import ./samples { edges_of, extreme_sample, is_nested, sample, steep_sample, uneven_sample }
 import ./scoring { Scoring }
 
 test "a pass never lowers the score, and its levels nest and shrink" (seed: Int) {
@@ -56,8 +55,7 @@ test "after a pass, merging two communities wouldn't help" (seed: Int) {
 
 // This is the case that Louvain gets wrong: no single node gains by leaving either pair.
 test "a community falls apart when the node that held it together leaves" {
-  links: List<(u32, u32, F64)> = [(0, 1, 3.0), (2, 3, 3.0), (1, 4, 1.0), (2, 4, 1.0), (4, 5, 9.0)]
-  edges = links.map(((a, b, weight)) => Edge { a, b, weight })
+  edges = edges_of([(0, 1, 3.0), (2, 3, 3.0), (1, 4, 1.0), (2, 4, 1.0), (4, 5, 9.0)])
   network = Network.of(edges, Scoring.new(6, edges, :constant_potts, 0.4))
   var rng = random.new(each(0..20))
   levels = run_pass(network, Partition.of([0, 0, 0, 0, 0, 1]), edit rng)
@@ -65,7 +63,7 @@ test "a community falls apart when the node that held it together leaves" {
 }
 
 test "a pass ends even if refinement has nothing to gain" {
-  edges = [Edge { a: 0, b: 1, weight: 1.0 }]
+  edges = edges_of([(0, 1, 1.0)])
   network = Network.of(edges, Scoring.new(2, edges, :constant_potts, 1.0))
   var rng = random.new(each(0..20))
   expect run_pass(network, Partition.of([0, 0]), edit rng) == [Partition.of([0, 0])]
@@ -73,9 +71,15 @@ test "a pass ends even if refinement has nothing to gain" {
 
 test "rebuilding a community finds a split that moves within it can miss" {
   // Refinement may pair node 2 with node 3, and then no pair gains by leaving.
-  ends: List<(u32, u32)> = [(0, 1), (0, 2), (1, 2), (2, 3), (3, 4), (3, 5), (4, 5)]
-  weights = [8.0, 4.0, 4.0, 6.0, 4.0, 4.0, 8.0]
-  edges = List.filled_by(7, at => Edge { a: ends[at].0, b: ends[at].1, weight: weights[at] })
+  edges = edges_of([
+    (0, 1, 8.0),
+    (0, 2, 4.0),
+    (1, 2, 4.0),
+    (2, 3, 6.0),
+    (3, 4, 4.0),
+    (3, 5, 4.0),
+    (4, 5, 8.0),
+  ])
   scoring = Scoring.new(6, edges, :constant_potts, 1.0)
   network = Network.of(edges, scoring)
   whole = Partition.of([0, 0, 0, 0, 0, 0])

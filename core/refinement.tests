@@ -1,9 +1,8 @@
-import ./edge { Edge }
-import ./samples { is_nested, sample }
+import ./samples { edges_of, is_nested, sample }
 import ./scoring { Scoring }
 
 fn potts_network(node_count: Size, links: [(u32, u32, F64)], resolution: F64) -> Network {
-  edges = links.map(((a, b, weight)) => Edge { a, b, weight })
+  edges = edges_of(links)
   Network.of(edges, Scoring.new(node_count, edges, :constant_potts, resolution))
 }
 

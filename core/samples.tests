@@ -8,6 +8,10 @@ import ./scoring { Objective, Scoring }
 import big { Integer }
 import random
 
+pub fn edges_of(links: [(u32, u32, F64)]) -> List<Edge> {
+  links.map(((a, b, weight)) => Edge { a, b, weight })
+}
+
 pub data Sample {
   node_count: Size,
   edges: List<Edge>,
@@ -120,6 +124,13 @@ pub fn tied_sample(seed: Int, doublings: Int = 0) -> Sample {
   labels = List.filled_by(Int(size) + 1, node => u32(Int(node == size)))
   Sample { node_count: labels.size, edges, objective, resolution, labels }
 }
+
+// Up to three groups, each made of whole starting communities. Group 0 is left out of the borders.
+pub fn groups_in(drawn: Sample, seed: Int) -> List<u32> {
+  drawn.labels.map(label => u32(Int(label) % (1 + seed.floor_mod(3))))
+}
+
+pub fn least_size_for(seed: Int) -> Size { [2, 3, 4, 7, 100][seed.floor_mod(5)] }
 
 pub fn Sample.scoring(self) -> Scoring { Scoring.new(@node_count, @edges, @objective, @resolution) }
 

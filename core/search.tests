@@ -1,6 +1,4 @@
-fn edges_of(links: [(u32, u32, F64)]) -> List<Edge> {
-  links.map(((a, b, weight)) => Edge { a, b, weight })
-}
+import ./samples { edges_of }
 
 test "a pass can leave a community in pieces, and the next begins from those pieces" {
   edges =

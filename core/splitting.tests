@@ -1,11 +1,12 @@
-import ./samples { Sample, extreme_sample, sample, steep_sample, tied_sample, uneven_sample }
+import ./samples {
+  Sample, edges_of, extreme_sample, sample, steep_sample, tied_sample, uneven_sample,
+}
 
 import random
 
 test "one community's gain doesn't pay for another's loss, and a tie stays whole" {
   // Splitting the three pairs would gain 0.9, lose 0.1 and change nothing.
-  links: List<(u32, u32, F64)> = [(0, 1, 0.1), (2, 3, 1.1), (4, 5, 1.0), (0, 0, 1e30)]
-  edges = links.map(((a, b, weight)) => Edge { a, b, weight })
+  edges = edges_of([(0, 1, 0.1), (2, 3, 1.1), (4, 5, 1.0), (0, 0, 1e30)])
   scoring = Scoring.new(6, edges, :constant_potts, 1.0)
   pairs = Partition.of([0, 0, 1, 1, 2, 2])
   parents = Parents { communities: pairs, edges, scoring }

@@ -1,10 +1,12 @@
-import ./samples { Sample, extreme_sample, is_nested, sample, uneven_sample }
+import ./samples {
+  Sample, edges_of, extreme_sample, groups_in, is_nested, least_size_for, sample, uneven_sample,
+}
 
 test "each tier is what its passes left, folded as the slow model does" (seed: Int) {
   drawn = each(sample(seed), uneven_sample(seed), extreme_sample(seed))
   resolutions = [0.125, 0.5, 1.0].map(factor => factor * drawn.resolution)
-  groups = drawn.labels.map(label => u32(Int(label) % (1 + seed.floor_mod(3))))
-  (least_size, max_passes) = ([2, 3, 4, 7, 100][seed.floor_mod(5)], each(1, 100))
+  (groups, least_size) = (groups_in(drawn, seed), least_size_for(seed))
+  max_passes = each(1, 100)
 
   (edges, start) = (drawn.edges, Partition.of(drawn.labels))
   tiered = TieredProblem {
@@ -36,8 +38,7 @@ test "each tier is what its passes left, folded as the slow model does" (seed: I
 // Folds {0 1} {2 3} {4}, whose one parent is a path. Once 4 has joined {2 3}, the edge between the
 // two parts has to pay for six pairs.
 fn folded_path(middle_weight: F64, resolution: F64) -> List<u32> {
-  weights = [9.0, middle_weight, 9.0, 0.01]
-  edges = List.filled_by(4, at => Edge { a: u32(at), b: u32(at + 1), weight: weights[at] })
+  edges = edges_of([(0, 1, 9.0), (1, 2, middle_weight), (2, 3, 9.0), (3, 4, 0.01)])
   scoring = Scoring.new(5, edges, :constant_potts, resolution)
   (parts, parent) = (Partition.of([0, 0, 1, 1, 2]), Partition.of([0, 0, 0, 0, 0]))
   expect scoring.score(edges, parts) > scoring.score(edges, parent)
