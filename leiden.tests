@@ -1,4 +1,5 @@
-import ./core/samples { Sample, extreme_sample, is_nested, sample, uneven_sample }
+import ./core/samples { extreme_sample, is_nested, sample, uneven_sample }
+import ./tests/drawn_graphs { Stop, graph_of, labels_at, options_of, start_of }
 
 import random
 
@@ -23,44 +24,6 @@ test "a graph that's full, or nearly, takes an edge just if its ends fit" {
   nodes = Set.of([0, 1, 2])
   (a, b, limit) = (each(0..5), each(0..5), each(3..=5))
   expect has_room_for(nodes, a, b, limit) == (nodes.union(Set.of([a, b])).size <= limit)
-}
-
-fn graph_of(drawn: Sample) -> Graph<Text> {
-  var graph = Graph<Text>.new()
-  for node in reverse 0..drawn.node_count { graph.add_node("n{node}") }
-  for edge in drawn.edges { graph.add_edge("n{edge.a}", "n{edge.b}", edge.weight) }
-  graph
-}
-
-fn start_of(drawn: Sample) -> List<List<Text>> {
-  var start = List.filled(drawn.node_count, List<Text>())
-  for node, label in drawn.labels { start[label].push("n{node}") }
-  start
-}
-
-// Checks that the lists hold each node once, and agree with the lookup. Returns the lookup's
-// labels.
-fn labels_at(found: Clustering<Text>, level: Int, drawn: Sample) -> List<u32> {
-  communities = found.communities_at(level)
-  expect communities.sum(nodes => nodes.size) == drawn.node_count
-  expect communities.all(nodes => not nodes.is_empty())
-  List.filled_by(drawn.node_count, node => {
-    label = found.community_at(level, "n{node}") else panic("node {node} is missing")
-    expect communities[label].has("n{node}")
-    u32(label)
-  })
-}
-
-type Stop = at_once | after_one_pass | when_done
-
-fn options_of(drawn: Sample, seed: Int, stop: Stop) -> Options {
-  max_passes: Size? = match stop {
-    :at_once => 0
-    :after_one_pass => 1
-    :when_done => none
-  }
-
-  Options { objective: drawn.objective, resolution: drawn.resolution, seed, max_passes }
 }
 
 test "levels are connected and nest, however early the run stops" (seed: Int, stop: Stop) {

@@ -2,6 +2,7 @@ import ./core/samples {
   Sample, extreme_sample, groups_in, is_nested, least_size_for, sample, steep_sample, tied_sample,
   uneven_sample,
 }
+import ./tests/drawn_graphs { Stop, borders_of, graph_of, labels_in, options_of, start_of }
 
 import random
 
@@ -27,31 +28,9 @@ fn resolutions_of(drawn: Sample) -> List<F64> {
   resolutions
 }
 
-fn borders_of(groups: [u32]) -> List<List<Text>> {
-  var borders = List.filled(3, List<Text>())
-  for node, group in groups {
-    if group > 0 { borders[group].push("n{node}") }
-  }
-
-  borders
-}
-
 fn tiers_of(drawn: Sample, seed: Int, stop: Stop, least_size: Size = 1) -> List<Tier<Text>> {
   (options, borders) = (options_of(drawn, seed, stop), borders_of(groups_in(drawn, seed)))
   graph_of(drawn).find_tiers(resolutions_of(drawn), options, start_of(drawn), borders, least_size)
-}
-
-// Checks that the lists hold each node once, and agree with the lookup. Returns the lookup's
-// labels.
-fn labels_in(tier: Tier<Text>, drawn: Sample) -> List<u32> {
-  communities = tier.communities()
-  expect communities.sum(nodes => nodes.size) == drawn.node_count
-  expect communities.all(nodes => not nodes.is_empty())
-  List.filled_by(drawn.node_count, node => {
-    label = tier.community_of("n{node}") else panic("node {node} is missing")
-    expect communities[label].has("n{node}")
-    u32(label)
-  })
 }
 
 test "tiers are connected, nest and keep to the borders, however early they stop" (
