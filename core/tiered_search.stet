@@ -183,6 +183,10 @@ fn search_tier(
     none => every summary in result.summaries { summary.parent is none }
   }
 
+  // The passes and the fold both weigh their splits against these parents.
+  claim before search(given, _, _) { identical(given.parents, parents) }
+  claim before fold_tier(given, _, _) { identical(given.parents, parents) }
+
   // Folding parts no nodes that the passes put together, and leaves their record alone.
   claim every search returned passes {
     lies_inside(passes.levels[passes.levels.size - 1].labels, result.partition.labels)
