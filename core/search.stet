@@ -81,18 +81,24 @@ pub fn search(problem: Problem, settings: Settings, should_continue: fn([F64]) -
   var rng = random.new(settings.seed), best = Candidate.of(problem, [start])
   var scores: List<F64> = [best.score], has_converged = false
   while not has_converged and scores.size - 1 != settings.max_passes and should_continue(scores) {
-    // `best` is one of the candidates so far, and none of the others scored more.
+    // `best` is one of the candidates so far.
     invariant best.is_sound(problem)
     invariant identical(best.score, scoring.score(edges, best.partition))
     invariant any Candidate.of returned kept { identical(kept, best) }
+
+    // None of the others scored more.
     invariant every Candidate.of returned candidate { not (candidate.score > best.score) }
 
-    // `scores` runs from the start's score to the best one's, with an entry for each pass.
+    // `scores` has an entry for each pass, and rises to the best one's score.
     invariant scores.size == run_pass.calls.size + 1
     invariant scores.size > 0
       and identical(scores[scores.size - 1], best.score)
       and never_fall(scores)
+
+    // It begins with the score of the start's pieces.
     invariant identical(scores[0], scoring.score(edges, pieces))
+
+    // Those are the answer until a pass has run.
     invariant scores.size > 1 or best.partition == pieces
     decreases if has_converged { 0 } else { 1 + floats_above(best.quality) }
 
